@@ -1,0 +1,23 @@
+// The map's cells. The shore is in the west, at x = 0, and y grows to the south.
+
+pub const width = 320
+pub const height = 64
+pub const cell_count = width * height
+
+// A cell's position, which may be off the map, or the step from one cell to another.
+pub data Point { x: Int, y: Int }
+
+// A cell on the map, numbered down each column in turn.
+pub type Place = Int where 0 <= it < cell_count
+
+pub fn point_of(place: Place) -> Point { Point { x: place / height, y: place % height } }
+
+// Returns none if the point is off the map.
+pub fn Point.place(self) -> Place? {
+  claim (result is not none) == (0 <= @x < width and 0 <= @y < height)
+  claim if result is some(place) { point_of(place) == self }
+
+  if 0 <= @x < width and 0 <= @y < height { @x * height + @y } else { none }
+}
+
+pub fn Point.plus(self, step: Point) -> Point { Point { x: @x + step.x, y: @y + step.y } }
