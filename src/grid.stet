@@ -21,3 +21,22 @@ pub fn Point.place(self) -> Place? {
 }
 
 pub fn Point.plus(self, step: Point) -> Point { Point { x: @x + step.x, y: @y + step.y } }
+
+// Whether two cells share a side.
+pub spec fn are_neighbors(a: Int, b: Int) -> Bool {
+  (a / height - b / height).abs() + (a % height - b % height).abs() == 1
+}
+
+// Returns the cells to the north, south, west and east, with none where the map ends.
+pub fn neighbors(place: Place) -> [Place?; 4] {
+  claim every other in 0..cell_count {
+    are_neighbors(place, other) == any side in result { side == other }
+  }
+
+  [
+    if place % height > 0 { place - 1 } else { none },
+    if place % height < height - 1 { place + 1 } else { none },
+    Place.of(place - height),
+    Place.of(place + height),
+  ]
+}

@@ -1,5 +1,7 @@
-// The ice, and the rule for when it cracks. Weights and strengths are in grams.
+// The ice, and the only two ways it changes: by cracking, and by drifting.
+// Weights and strengths are in grams.
 import ./grid { Place, Point, cell_count }
+import ./plates
 
 // In millimeters.
 pub type Thickness = Int where 1 <= it <= 250
@@ -98,4 +100,13 @@ fn totals(loads: [Load]) -> Map<Place, Size> {
   }
 
   sums
+}
+
+// Moves every loose plate one cell downwind, and flags the cells where one was.
+pub fn Sheet.drift(edit self) -> List<Bool> {
+  claim result.size == cell_count
+  claim every place in 0..cell_count { result[place] == plates.is_loose(old @cells, place) }
+  claim every place in 0..cell_count { @cells[place] == plates.after_drift(old @cells, place) }
+
+  plates.drift(edit @cells)
 }
