@@ -1,0 +1,127 @@
+// The bear's shapes, seen from above. One drawing gives both what the player sees and what presses
+// on the ice, so the two can't disagree.
+import ./grid { Point }
+import ./heading { Heading }
+
+pub type Pose = upright | belly | spread | afloat
+
+// A `contact` touches the ice, and a `submerged` part is in the water. The rest are held clear.
+pub type Part = contact | submerged | fur | ear | nose
+
+// `at` is measured from the bear's center.
+pub data Mark { at: Point, part: Part }
+
+const radius = 5
+
+// Each pose faces east on the left, and north-east on the right. The other headings are these two,
+// turned. A running bear's paws aren't drawn here, since they stay where they were planted.
+const upright_drawing = """
+  ...........  ...........
+  ...........  ......eoon.
+  ...........  .......ooo.
+  ..oo....e..  .....ooooo.
+  .ooooooooo.  ....oooo.e.
+  oooooooooon  ..oooooo...
+  .ooooooooo.  ..ooooo....
+  ..oo....e..  ..oooo.....
+  ...........  ..oooo.....
+  ...........  ...........
+  ...........  ...........
+  """
+
+const belly_drawing = """
+  ...........  ...........
+  ...........  ......eoon.
+  ...........  .......ooo.
+  ..oooo..e..  ....oo##oo.
+  oo#####ooo.  ...o####.e.
+  .o#####ooon  ..oo###o...
+  oo#####ooo.  ..o####o...
+  ..oooo..e..  .oo##oo....
+  ...........  ...ooo.....
+  ...........  ...o.......
+  ...........  ...........
+  """
+
+const spread_drawing = """
+  ...........  ....#......
+  .#.....#...  ....#.eoon.
+  .##...##...  ....#..ooo.
+  ..#oo.#.e..  ....#o##oo.
+  .o#####ooo.  ...o####.e.
+  .oo####ooon  #######o...
+  .o#####ooo.  ..o########
+  ..#oo.#.e..  ..oo##o....
+  .##...##...  ...oo#.....
+  .#.....#...  .....#.....
+  ...........  .....#.....
+  """
+
+const afloat_drawing = """
+  ...........  ...........
+  ...........  ......eoon.
+  ...........  .......ooo.
+  ........e..  ......~~oo.
+  ..~~~~~ooo.  ....~~~~.e.
+  ..~~~~~ooon  ....~~~....
+  ..~~~~~ooo.  ...~~~~....
+  ........e..  ...~~......
+  ...........  ...........
+  ...........  ...........
+  ...........  ...........
+  """
+
+table part_drawn_as(letter: u8) -> Part? {
+  '#'  => :contact
+  '~'  => :submerged
+  'o'  => :fur
+  'e'  => :ear
+  'n'  => :nose
+  else => none
+}
+
+fn read_marks(drawing: Str, heading: Heading) -> List<Mark> {
+  var marks = List<Mark>()
+  for y, line in drawing.lines() {
+    row = line.words().get(Int(heading) % 2) else panic("a drawing has two halves")
+    for x, letter in row.bytes {
+      part = part_drawn_as(letter) else continue
+      var at = Point { x: x - radius, y: y - radius }
+      for _ in 0..(Int(heading) + 1) / 2 { at = Point { x: -at.y, y: at.x } }
+      marks.push(Mark { at, part })
+    }
+  }
+
+  marks
+}
+
+// By pose, and then by heading.
+const shapes: List<List<List<Mark>>> = [
+  upright_drawing,
+  belly_drawing,
+  spread_drawing,
+  afloat_drawing,
+].map(drawing => Heading.all.map(heading => read_marks(drawing, heading)))
+
+pub fn Pose.marks(self, heading: Heading) -> [Mark] { shapes[Int(self)][Int(heading)] }
+
+// The cells that the bear lies on in this pose, if its center is at `center`.
+pub fn Pose.underside(self, heading: Heading, center: Point) -> List<Point> {
+  @marks(heading)
+    .filter(mark => mark.part is :contact | :submerged)
+    .map(mark => center.plus(mark.at))
+}
+
+test "a pose spreads the load as widely whichever way the bear faces" {
+  heading = each(Heading.all)
+  center = Point { x: 0, y: 0 }
+  expect Pose.belly.underside(heading, center).size == 15
+  expect Pose.afloat.underside(heading, center).size == 15
+  expect Pose.spread.underside(heading, center).size == 30
+}
+
+test "the nose points along the heading" {
+  heading = each(Heading.all)
+  nose = each(Pose.all).marks(heading).first_where(mark => mark.part is :nose) else panic("no nose")
+  expect Point { x: nose.at.x.sign(), y: nose.at.y.sign() } == heading.step
+}
