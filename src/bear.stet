@@ -13,12 +13,24 @@ pub type Gait = run | slide | sprawl
 // planted, while the body passes over them.
 pub data Stride { paws: [Point; 2], ticks: Size, leads_left: Bool }
 
-pub type Stance = running(Stride) | sliding | sprawling
+// A bear that falls in flounders for a while before it can swim.
+pub type Stance = running(Stride) | sliding | sprawling | floundering(ticks: Size) | swimming
 
 const stride_ticks = 5
+const flounder_ticks = 30
 
 // A slide that's slower than this ends in a sprawl.
 const slowest_slide = 0.12
+
+// A bear that's lying down falls in if fewer cells than this hold it up.
+const least_footing = 6
+
+// A floundering bear claws at this many cells at a time, which widens the hole.
+const clawed_cells = 4
+
+// A swimmer climbs out once this many cells would bear it. They're far more than `least_footing`,
+// so that it doesn't fall straight back in.
+const haul_out_cells = 22
 
 pub type Bear {
   pub readonly motion: Motion,
@@ -35,12 +47,19 @@ pub fn Bear.pose(self) -> Pose {
     :running(_) => :upright
     :sliding => :belly
     :sprawling => :spread
+    :floundering(_) | :swimming => :afloat
   }
 }
 
+pub fn Bear.is_in_water(self) -> Bool { @stance is :floundering(_) | :swimming }
+
 pub fn Bear.turn_toward(edit self, goal: Heading) { @heading = @heading.toward(goal) }
 
+// A bear in the water has no choice of gait.
 pub fn Bear.switch_to(edit self, gait: Gait, sheet: Sheet) {
+  claim @is_in_water() == (old self).is_in_water()
+
+  if @is_in_water() { return }
   match gait {
     :run => if @stance is not :running(_) { @start_stride(true, sheet) }
     :slide => @stance = if @motion.speed >= slowest_slide { :sliding } else { :sprawling }
@@ -50,7 +69,7 @@ pub fn Bear.switch_to(edit self, gait: Gait, sheet: Sheet) {
 
 // Moves on by one tick.
 pub fn Bear.advance(edit self, sheet: Sheet) {
-  @motion.advance(@pace(), @heading)
+  @motion.advance(@pace(sheet), @heading)
   match @stance {
     :running(stride) if stride.ticks + 1 < stride_ticks => {
       @stance = :running(Stride { ..stride, ticks: stride.ticks + 1 })
@@ -58,14 +77,40 @@ pub fn Bear.advance(edit self, sheet: Sheet) {
     :running(stride) => @start_stride(not stride.leads_left, sheet)
     :sliding => if @motion.speed < slowest_slide { @stance = :sprawling }
     :sprawling => {}
+    :floundering(ticks) => {
+      @stance = if ticks + 1 < flounder_ticks { :floundering(ticks + 1) } else { :swimming }
+    }
+    :swimming => if @can_haul_out(sheet) { @stance = :sprawling }
+  }
+
+  if @has_lost_footing(sheet) { @stance = :floundering(0) }
+}
+
+fn Bear.has_lost_footing(self, sheet: Sheet) -> Bool {
+  match @stance {
+    :running(_) => @footing(sheet).is_empty()
+    :sliding | :sprawling => @footing(sheet).size < least_footing
+    :floundering(_) | :swimming => false
   }
 }
 
-fn Bear.pace(self) -> Pace {
+fn Bear.can_haul_out(self, sheet: Sheet) -> Bool {
+  share = bear_weight.ceil_div(haul_out_cells)
+  reach = Pose.spread.underside(@heading, @center())
+  reach.count(point => sheet.at(point).can_bear(share)) >= haul_out_cells
+}
+
+fn Bear.pace(self, sheet: Sheet) -> Pace {
   match @stance {
     :running(_) => :run
     :sliding => :slide
     :sprawling => :sprawl
+    :floundering(_) => :still
+    :swimming => if @touched(sheet).any(point => sheet.at(point).is_solid()) {
+      :climb
+    } else {
+      :swim
+    }
   }
 }
 
@@ -86,15 +131,21 @@ fn foothold(aim: Point, sheet: Sheet) -> Point {
 
 // The solid cells that hold the bear up. A paw or a flank that's over water bears nothing.
 fn Bear.footing(self, sheet: Sheet) -> List<Point> {
-  reach = match @stance {
-    :running(stride) => copy stride.paws[..]
-    :sliding | :sprawling => @pose().underside(@heading, @center())
+  underside = @pose().underside(@heading, @center())
+  match @stance {
+    :running(stride) => solid_among(stride.paws, sheet)
+    :sliding | :sprawling => solid_among(underside, sheet)
+    :floundering(_) => copy solid_among(underside, sheet).first_items(clawed_cells)
+    :swimming => []
   }
-
-  reach.filter(point => sheet.at(point).is_solid())
 }
 
-// The cells that the bear touches. With no footing, those are the ones that it floats in.
+fn solid_among(points: [Point], sheet: Sheet) -> List<Point> {
+  points.filter(point => sheet.at(point).is_solid())
+}
+
+// The cells that the bear touches. With no footing, those are the ones that it floats in, so a
+// swimmer breaks a channel through ice that's too thin to climb onto.
 pub fn Bear.touched(self, sheet: Sheet) -> List<Point> {
   footing = @footing(sheet)
   if footing.is_empty() { Pose.afloat.underside(@heading, @center()) } else { footing }

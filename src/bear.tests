@@ -92,3 +92,58 @@ test "the bear stays on the map" {
   bear.go(edit sheet, 700)
   expect 0.0 <= bear.motion.position.x <= 319.0 and 0.0 <= bear.motion.position.y <= 63.0
 }
+
+// Thick ice, with a band of `cell` across the way.
+fn band_of(cell: ice.Cell, length: Int) -> Sheet {
+  Sheet.new(point => if 30 <= point.x < 30 + length { cell } else { ice.new_ice(200) })
+}
+
+// Crosses a band in one gait, and returns the ticks that took and whether the bear got wet.
+fn cross(edit sheet: Sheet, length: Int, gait: Gait, speed: F64 = Pace.run.cruise) -> (Int, Bool) {
+  var bear = Bear { motion: Motion { ..Motion.resting_at(Point { x: 27, y: 32 }), speed } }
+  bear.switch_to(gait, sheet)
+  var ticks = 0, is_wet = false
+  while bear.center().x < 33 + length or bear.is_in_water() {
+    bear.go(edit sheet, 1)
+    ticks += 1
+    is_wet = is_wet or bear.is_in_water()
+    expect ticks < 1000
+  }
+
+  (ticks, is_wet)
+}
+
+fn falls_in(cell: ice.Cell, length: Int, gait: Gait, speed: F64 = Pace.run.cruise) -> Bool {
+  var sheet = band_of(cell, length)
+  cross(edit sheet, length, gait, speed).1
+}
+
+test "a run breaks through ice that a slide or a sprawl crosses" {
+  expect falls_in(ice.new_ice(60), 14, :run)
+  expect not falls_in(ice.new_ice(60), 14, each(Gait.slide, Gait.sprawl))
+}
+
+test "a fast slide crosses ice that a slow one breaks" {
+  expect not falls_in(ice.new_ice(45), 10, :slide)
+  expect falls_in(ice.new_ice(45), 10, :slide, speed: 0.35)
+}
+
+test "a slide skims a narrow lead, but not a wide one" {
+  expect not falls_in(:sea, 3, :slide)
+  expect falls_in(:sea, 6, :slide)
+}
+
+test "a bear that falls in always gets out, whatever the ice, and a swim costs time" {
+  thickness = each(1..100)
+  var sheet = band_of(ice.new_ice(thickness), 14), firm = band_of(ice.new_ice(200), 14)
+  (ticks, is_wet) = cross(edit sheet, 14, :run)
+  expect is_wet == (thickness < 79)
+  if is_wet { expect ticks > cross(edit firm, 14, :run).0 + 100 }
+}
+
+test "a swimmer can't run or slide out of the water" {
+  var sheet = Sheet.new(_ => :sea), bear = Bear.new(start)
+  bear.go(edit sheet, each(1, 50))
+  bear.switch_to(each(Gait.all), sheet)
+  expect bear.is_in_water()
+}
