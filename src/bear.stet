@@ -1,4 +1,5 @@
 // The bear: how it moves, and where its weight goes.
+import arrays
 import ./grid { Point }
 import ./heading { Heading }
 import ./ice { Load, Sheet }
@@ -64,6 +65,14 @@ pub fn Bear.switch_to(edit self, gait: Gait, sheet: Sheet) {
     :run => if @stance is not :running(_) { @start_stride(true, sheet) }
     :slide => @stance = if @motion.speed >= slowest_slide { :sliding } else { :sprawling }
     :sprawl => @stance = :sprawling
+  }
+}
+
+// Moves the bear, and any planted paws, along with the plate that it's on.
+pub fn Bear.carry(edit self, step: Point) {
+  @motion.shift(motion.position_of(step))
+  if @stance is :running(stride) {
+    @stance = :running(Stride { ..stride, paws: arrays.map(stride.paws, paw => paw.plus(step)) })
   }
 }
 

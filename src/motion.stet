@@ -22,9 +22,9 @@ const turning_drag = 0.15
 // `course` is the angle of travel, which lags behind the way that the body faces.
 pub data Motion { position: Vector, course: F64 = 0.0, speed: F64 = 0.0 }
 
-pub fn Motion.resting_at(point: Point) -> Motion {
-  Motion { position: vec2(F64(point.x), F64(point.y)) }
-}
+pub fn Motion.resting_at(point: Point) -> Motion { Motion { position: position_of(point) } }
+
+pub fn position_of(point: Point) -> Vector { vec2(F64(point.x), F64(point.y)) }
 
 pub fn direction(angle: F64) -> Vector { vec2(angle.cos(), angle.sin()) }
 

@@ -34,7 +34,7 @@ pub fn generate(seed: Seed) -> Sheet {
     noise_origin: vec2(rng.float(), rng.float()) * 500.0,
   }
 
-  Sheet.new(point => plan.cell_at(vec2(F64(point.x), F64(point.y))))
+  Sheet.new(point => plan.cell_at(motion.position_of(point)))
 }
 
 fn between(edit rng: Rng, low: F64, high: F64) -> F64 { low + (high - low) * rng.float() }

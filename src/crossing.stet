@@ -1,0 +1,91 @@
+// One attempt to cross, from the shore until the bear arrives or the water opens.
+import ./bear { Bear, Gait }
+import ./grid { Point }
+import ./heading { Heading }
+import ./ice { Sheet }
+import ./pose { Pose }
+
+pub const tick_length = 50ms
+
+// The tick at which the water is open.
+pub const deadline = 1200
+
+const ticks_per_drift = 6
+
+pub type Outcome = arrived | too_late
+
+// Where the bear was at the end of a tick, and how it was moving.
+pub data Footprint { at: Point, pose: Pose }
+
+pub type Crossing {
+  pub readonly sheet: Sheet,
+  pub readonly bear: Bear,
+  // One footprint for each tick so far. The time and the swims are read from it.
+  pub readonly trail: List<Footprint> = [],
+  pub readonly outcome: Outcome? = none,
+  // Whether the last drift took the bear with it.
+  pub readonly is_adrift: Bool = false,
+}
+  claim @trail.size <= deadline
+  claim @outcome is none or @trail.size > 0
+  claim if @outcome is none { @trail.size < deadline }
+  claim if @outcome == :too_late { @trail.size == deadline }
+  claim if @outcome is some(outcome) { (outcome is :arrived) == is_on_pack(@bear, @sheet) }
+
+pub fn Crossing.new(take sheet: Sheet, start: Point) -> Crossing {
+  Crossing { sheet, bear: Bear.new(start) }
+}
+
+fn is_on_pack(bear: Bear, sheet: Sheet) -> Bool { sheet.at(bear.center()) is :pack }
+
+pub fn Crossing.time(self) -> Duration { tick_length * @trail.size }
+
+// Returns the place of each fall into the water.
+pub fn Crossing.plunges(self) -> List<Point> {
+  var places = List<Point>(), was_wet = false
+  for footprint in @trail {
+    is_wet = footprint.pose is :afloat
+    if is_wet and not was_wet { places.push(footprint.at) }
+    was_wet = is_wet
+  }
+
+  places
+}
+
+pub fn Crossing.steer(edit self, goal: Heading) {
+  if @outcome is none { @bear.turn_toward(goal) }
+}
+
+pub fn Crossing.switch_to(edit self, gait: Gait) {
+  if @outcome is none { @bear.switch_to(gait, @sheet) }
+}
+
+pub fn Crossing.tick(edit self) {
+  claim if old @outcome is not none { identical(self, old self) }
+  claim if old @outcome is none {
+    @trail == old @trail + [Footprint { at: @bear.center(), pose: @bear.pose() }]
+      and (@outcome == :arrived) == is_on_pack(@bear, @sheet)
+  }
+
+  if @outcome is not none { return }
+  if @trail.size % ticks_per_drift == 0 { @is_adrift = drift(edit @sheet, edit @bear) }
+  @bear.advance(@sheet)
+  @sheet.press(@bear.loads(@sheet))
+
+  @trail.push(Footprint { at: @bear.center(), pose: @bear.pose() })
+  if is_on_pack(@bear, @sheet) {
+    @outcome = :arrived
+  } else if @trail.size == deadline {
+    @outcome = :too_late
+  }
+}
+
+// Moves the loose plates. The bear goes too if they bear most of it, and then this returns true.
+fn drift(edit sheet: Sheet, edit bear: Bear) -> Bool {
+  touched = bear.touched(sheet)
+  was_loose = sheet.drift()
+  on_loose_ice = touched.count(point => point.place() is some(place) and was_loose[place])
+  is_carried = on_loose_ice * 2 > touched.size
+  if is_carried { bear.carry(Heading.south.step) }
+  is_carried
+}
