@@ -1,0 +1,115 @@
+// Paints the ice and the bear, as seen from above.
+import shading
+import extra/tui { Frame }
+import ./bear { Bear }
+import ./crossing { Crossing }
+import ./grade { Grade }
+import ./grid { Point }
+import ./ice { Cell, Ice, full_strength }
+import ./motion
+import ./picture { Paint, Pixel }
+import ./pose { Part }
+
+pub table paint_of(grade: Grade) -> Paint {
+  :thick => :thick
+  :firm  => :firm
+  :thin  => :thin
+  :frail => :frail
+  :skim  => :skim
+}
+
+// Within its grade, thicker ice is a little lighter. A crack darkens as it deepens.
+fn ice_pixel(ice: Ice) -> Pixel {
+  if ice.is_cracked() {
+    return Pixel { paint: :crack, light: 60 + ice.strength * 4 / full_strength(ice.thickness) * 20 }
+  }
+
+  ice_grade = grade.grade_of(ice.thickness)
+  steps_above = (ice.thickness - ice_grade.thinnest) * 8 / max(ice_grade.thinnest, 39)
+  Pixel { paint: paint_of(ice_grade), light: 96 + 3 * min(steps_above, 3) }
+}
+
+// A fixed number from 0 to 99 for each cell, to give it a texture.
+fn grain(x: Int, y: Int) -> Int { (shading.random(x * 4099 + y) * 100.0).to_int_clamped(0, 99) }
+
+pub fn cell_pixel(cell: Cell, at: Point, ticks: Int) -> Pixel {
+  match cell {
+    :ice(ice) => ice_pixel(ice)
+    :gap => Pixel { paint: :gap }
+    :shore => Pixel { paint: :shore, light: 85 + grain(at.x / 2, at.y) / 25 * 10 }
+    :pack => Pixel {
+      paint: :pack,
+      light: if grain((at.x + at.y) / 3, at.y) < 18 { 86 } else { 100 },
+    }
+
+    // Waves travel downwind.
+    :sea => {
+      is_wave = grain(at.x.floor_div(3), at.y - ticks / 5) < 4
+      Pixel { paint: :sea, light: if is_wave { 165 } else { 100 } }
+    }
+  }
+}
+
+table part_paint(part: Part) -> Paint {
+  :contact or :fur => :fur
+  :submerged       => :wet
+  :ear             => :paw
+  :nose            => :nose
+}
+
+fn bear_pixels(bear: Bear, ticks: Int) -> Map<Point, Pixel> {
+  var pixels = Map<Point, Pixel>()
+  if bear.stance is :floundering(age) { add_splash(edit pixels, bear.center(), age) }
+  if bear.stance is :running(stride) {
+    for paw in stride.paws { pixels[paw] = Pixel { paint: :paw } }
+  }
+
+  for mark in bear.pose().marks(bear.heading) {
+    // The spine catches the light, and a swimmer's back ripples.
+    ripple = if mark.part is :submerged {
+      (mark.at.x + mark.at.y + ticks / 4).floor_mod(2) * 25
+    } else {
+      0
+    }
+
+    from_spine = (mark.at.x * bear.heading.step.y - mark.at.y * bear.heading.step.x).abs()
+    light = 108 - 7 * min(from_spine, 3) - ripple
+    pixels[bear.center().plus(mark.at)] = Pixel { paint: part_paint(mark.part), light }
+  }
+
+  pixels
+}
+
+// A ring of spray, which widens and thins out.
+fn add_splash(edit pixels: Map<Point, Pixel>, center: Point, age: Int) {
+  for drop in age..40 {
+    reach = motion.direction(F64(drop) * 2.4) * (3.5 + F64(age) * 0.2)
+    at = motion.nearest_cell(motion.position_of(center) + reach)
+    pixels[at] = Pixel { paint: :foam }
+  }
+}
+
+// Shows a part of the map, with `focus` in the middle unless the map ends too soon for that. A
+// large frame shows it enlarged.
+pub fn draw_around(edit frame: Frame, focus: Point, pixel_at: fn(Point) -> Pixel) {
+  zoom = max(1, min(frame.columns / 80, frame.rows / 20))
+  left = window_start(focus.x, frame.columns / zoom, grid.width)
+  top = window_start(focus.y, frame.rows * 2 / zoom, grid.height)
+  picture.fill(edit frame, (x, y) => pixel_at(Point { x: left + x / zoom, y: top + y / zoom }))
+}
+
+fn window_start(focus: Int, window: Int, whole: Int) -> Int {
+  if window >= whole { (whole - window) / 2 } else { (focus - window / 2).clamp(0, whole - window) }
+}
+
+// Follows the bear, and leaves most of the frame for the ice ahead of it.
+pub fn draw(edit frame: Frame, crossing: Crossing) {
+  ticks = crossing.trail.size
+  sprite = bear_pixels(crossing.bear, ticks)
+  focus = crossing.bear.center().plus(Point { x: min(frame.columns / 5, 16), y: 0 })
+  draw_around(edit frame, focus, at => sprite.get(at) else {
+    ground = cell_pixel(crossing.sheet.at(at), at, ticks)
+    is_shaded = sprite.has(at.plus(Point { x: 0, y: -1 })) and not crossing.bear.is_in_water()
+    if is_shaded { Pixel { ..ground, light: ground.light - 25 } } else { ground }
+  })
+}
