@@ -2,13 +2,11 @@
 import ./bear { Bear, Gait }
 import ./grid { Point }
 import ./heading { Heading }
-import ./ice { Sheet }
+import ./ice { Load, Sheet, total_on }
 import ./pose { Pose }
+import ./wind { Wind, deadline }
 
 pub const tick_length = 50ms
-
-// The tick at which the water is open.
-pub const deadline = 1200
 
 const ticks_per_drift = 6
 
@@ -20,6 +18,7 @@ pub data Footprint { at: Point, pose: Pose }
 pub type Crossing {
   pub readonly sheet: Sheet,
   pub readonly bear: Bear,
+  wind: Wind,
   // One footprint for each tick so far. The time and the swims are read from it.
   pub readonly trail: List<Footprint> = [],
   pub readonly outcome: Outcome? = none,
@@ -33,7 +32,7 @@ pub type Crossing {
   claim if @outcome is some(outcome) { (outcome is :arrived) == is_on_pack(@bear, @sheet) }
 
 pub fn Crossing.new(take sheet: Sheet, start: Point) -> Crossing {
-  Crossing { sheet, bear: Bear.new(start) }
+  Crossing { sheet, bear: Bear.new(start), wind: Wind.new() }
 }
 
 fn is_on_pack(bear: Bear, sheet: Sheet) -> Bool { sheet.at(bear.center()) is :pack }
@@ -70,7 +69,8 @@ pub fn Crossing.tick(edit self) {
   if @outcome is not none { return }
   if @trail.size % ticks_per_drift == 0 { @is_adrift = drift(edit @sheet, edit @bear) }
   @bear.advance(@sheet)
-  @sheet.press(@bear.loads(@sheet))
+  @wind.advance(@sheet, @bear.loads(@sheet))
+  load_ice(edit @sheet, @bear, @wind.loads(@trail.size))
 
   @trail.push(Footprint { at: @bear.center(), pose: @bear.pose() })
   if is_on_pack(@bear, @sheet) {
@@ -78,6 +78,18 @@ pub fn Crossing.tick(edit self) {
   } else if @trail.size == deadline {
     @outcome = :too_late
   }
+}
+
+fn load_ice(edit sheet: Sheet, bear: Bear, wind_loads: [Load]) {
+  claim every place in 0..grid.cell_count {
+    ice.follows_cracking_rule(
+      old sheet.cells[place],
+      total_on(bear.loads(old sheet) + wind_loads, grid.point_of(place)),
+      sheet.cells[place],
+    )
+  }
+
+  sheet.press(bear.loads(sheet) + wind_loads)
 }
 
 // Moves the loose plates. The bear goes too if they bear most of it, and then this returns true.

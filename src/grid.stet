@@ -1,4 +1,5 @@
 // The map's cells. The shore is in the west, at x = 0, and y grows to the south.
+import shading
 
 pub const width = 320
 pub const height = 64
@@ -39,4 +40,10 @@ pub fn neighbors(place: Place) -> [Place?; 4] {
     Place.of(place - height),
     Place.of(place + height),
   ]
+}
+
+// A number below `limit` that looks random, but is always the same for this point and `salt`.
+pub fn Point.scatter(self, limit: Int, salt: Int = 0) -> Int {
+  chance = shading.random((@x * 4099 + @y) * 64 + salt)
+  (F64(chance) * F64(limit)).floor().to_int() else panic("a chance is finite")
 }

@@ -1,5 +1,4 @@
 // Paints the ice and the bear, as seen from above.
-import shading
 import extra/tui { Frame }
 import ./bear { Bear }
 import ./crossing { Crossing }
@@ -30,7 +29,7 @@ fn ice_pixel(ice: Ice) -> Pixel {
 }
 
 // A fixed number from 0 to 99 for each cell, to give it a texture.
-fn grain(x: Int, y: Int) -> Int { (shading.random(x * 4099 + y) * 100.0).to_int_clamped(0, 99) }
+fn grain(x: Int, y: Int) -> Int { Point { x, y }.scatter(100) }
 
 pub fn cell_pixel(cell: Cell, at: Point, ticks: Int) -> Pixel {
   match cell {

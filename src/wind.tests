@@ -1,0 +1,55 @@
+import ./heading
+import ./ice { Cell }
+
+const root = Point { x: 50, y: 20 }
+
+// Lets the wind work for a while at the strength that it has at `ticks`.
+fn blow(edit sheet: Sheet, take tips: List<Tip>, ticks: Size = 0) {
+  var wind = Wind { tips }
+  for _ in 0..600 {
+    wind.advance(sheet, [])
+    sheet.press(wind.loads(ticks))
+  }
+}
+
+fn Sheet.gap_count(self) -> Int { @cells.count(cell => cell is :gap) }
+
+test "a crack runs its length through thin ice" {
+  var sheet = Sheet.new(_ => ice.new_ice(60))
+  blow(edit sheet, [Tip { at: root, heading: each(heading.Heading.all), reach: 15 }])
+  expect sheet.gap_count() == 16
+}
+
+test "thick ice stops a crack, until the wind has risen" {
+  var sheet = Sheet.new(point => ice.new_ice(if point.y < 25 { 60 } else { 180 }))
+  (ticks, gaps) = each((0, 5), (600, 16))
+  blow(edit sheet, [Tip { at: root, heading: :south, reach: 15 }], ticks)
+  expect sheet.gap_count() == gaps
+}
+
+test "a crack ends where it joins another" {
+  var sheet = Sheet.new(point => if point.y == 25 { :gap } else { ice.new_ice(60) })
+  blow(edit sheet, [Tip { at: root, heading: :south, reach: 15 }])
+  expect sheet.gap_count() == grid.width + 5
+}
+
+fn ice_bridge(point: Point) -> Cell {
+  if point.x == 0 { return :shore }
+  if point.x == grid.width - 1 { return :pack }
+  if 20 <= point.y < 30 { ice.new_ice(60) } else { :sea }
+}
+
+test "one crack across the ice frees nothing, and two free the plate between them" {
+  var sheet = Sheet.new(ice_bridge)
+  blow(edit sheet, [Tip { at: root, heading: :south, reach: 15 }])
+  expect not sheet.drift().has(true)
+  blow(edit sheet, [Tip { at: Point { x: 90, y: 20 }, heading: :south, reach: 15 }])
+  expect 300 <= sheet.drift().count(was_loose => was_loose) <= 480
+}
+
+test "cracks grow only from ice that the bear overloads" {
+  sheet = Sheet.new(_ => ice.new_ice(100))
+  (grams, grows) = each((100_000, false), (100_001, true))
+  loads = List.filled_by(100, x => Load { at: Point { x, y: 9 }, grams })
+  expect cracks.started_by(loads, sheet).is_empty() != grows
+}
