@@ -69,8 +69,8 @@ pub fn Crossing.tick(edit self) {
   if @outcome is not none { return }
   if @trail.size % ticks_per_drift == 0 { @is_adrift = drift(edit @sheet, edit @bear) }
   @bear.advance(@sheet)
-  @wind.advance(@sheet, @bear.loads(@sheet))
-  load_ice(edit @sheet, @bear, @wind.loads(@trail.size))
+  @wind.advance(@sheet, @bear, @trail.size)
+  load_ice(edit @sheet, @bear, @wind.loads(@sheet, @trail.size))
 
   @trail.push(Footprint { at: @bear.center(), pose: @bear.pose() })
   if is_on_pack(@bear, @sheet) {

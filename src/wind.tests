@@ -3,12 +3,12 @@ import ./ice { Cell }
 
 const root = Point { x: 50, y: 20 }
 
-// Lets the wind work for a while at the strength that it has at `ticks`.
+// Lets these cracks grow for a while, under the pull that the wind has at `ticks`.
 fn blow(edit sheet: Sheet, take tips: List<Tip>, ticks: Size = 0) {
   var wind = Wind { tips }
   for _ in 0..600 {
-    wind.advance(sheet, [])
-    sheet.press(wind.loads(ticks))
+    wind.tips = wind.tips.filter_map(tip => tip.advanced(sheet))
+    sheet.press(wind.loads(sheet, ticks))
   }
 }
 
@@ -52,4 +52,24 @@ test "cracks grow only from ice that the bear overloads" {
   (grams, grows) = each((100_000, false), (100_001, true))
   loads = List.filled_by(100, x => Load { at: Point { x, y: 9 }, grams })
   expect cracks.started_by(loads, sheet).is_empty() != grows
+}
+
+test "gusts start at each edge in turn, ahead of the bear" {
+  sheet = Sheet.new(ice_bridge)
+  expect gust(sheet, root, first_gust - ticks_per_gust) is none
+  expect gust(sheet, root, first_gust + 1) is none
+  (ticks, edge) = each((first_gust, 20), (first_gust + ticks_per_gust, 29))
+  expect gust(sheet, root, ticks) is some(tip) and tip.at.y == edge and tip.at.x >= root.x + 15
+}
+
+test "the gale leaves even the thickest ice a wide lead away from the pack" {
+  var sheet = Sheet.new(point => if point.x >= 300 { :pack } else { ice.new_ice(250) })
+  for ticks in 0..deadline {
+    if ticks == gale_start { expect sheet.gap_count() == 0 }
+    sheet.press(Wind.new().loads(sheet, ticks))
+  }
+
+  for y in 0..grid.height {
+    for x in 0..300 { expect (sheet.at(Point { x, y }) is :gap) == (x >= 280) }
+  }
 }
