@@ -8,7 +8,7 @@ import ./wind { Wind, deadline }
 
 pub const tick_length = 50ms
 
-const ticks_per_drift = 6
+const ticks_per_drift = 8
 
 pub type Outcome = arrived | too_late
 

@@ -30,7 +30,7 @@ test "a bear that only sprawls is too late" {
   crossing.wait(deadline - 1)
   expect crossing.outcome is none
   crossing.wait(5)
-  expect crossing.outcome == :too_late and crossing.time() == 60s
+  expect crossing.outcome == :too_late and crossing.time() == 70s
 }
 
 test "each fall counts as one swim, however long it lasts" {

@@ -15,8 +15,10 @@ pub const start = Point { x: 8, y: 32 }
 const shore_x = 14.0
 const pack_x = 304.0
 const floe_length = 27.0
-const floe_breadth = 21.0
-const lead_count = 4
+const floe_breadth = 19.0
+
+// A lead runs along the west side of each of these columns of floes.
+const lead_columns = [3, 5, 8, 10]
 
 // Thicknesses are in millimeters, and 0 is open water.
 data Floe { center: Vector, thickness: F64 }
@@ -42,37 +44,56 @@ fn between(edit rng: Rng, low: F64, high: F64) -> F64 { low + (high - low) * rng
 // From 0 at the shore to 1 at the pack. The ice gets worse on the way out.
 fn progress(x: F64) -> F64 { (x - shore_x) / (pack_x - shore_x) }
 
+// One floe in each column is sure to be fit to run on, and those make a winding chain. Without it,
+// some ice would have a weak stretch that's longer than any slide.
 fn scatter_floes(edit rng: Rng) -> List<Floe> {
-  var floes = List<Floe>()
+  var floes = List<Floe>(), chain_y = F64(start.y)
   for column in 0..12 {
-    for row in 0..3 {
-      x = (F64(column) + between(edit rng, 0.15, 0.85)) * floe_length
-      y = (F64(row) + between(edit rng, 0.15, 0.85)) * floe_breadth
-      floes.push(Floe { center: vec2(x, y), thickness: floe_thickness(edit rng, progress(x)) })
+    x = (F64(column) + between(edit rng, 0.4, 0.6)) * floe_length
+    chain_thickness = if column == 0 {
+      thick_floe(edit rng)
+    } else {
+      strong_floe(edit rng, progress(x))
     }
+
+    floes.push(Floe { center: vec2(x, chain_y), thickness: chain_thickness })
+    for row in [-2.0, -1.0, 1.0, 2.0] {
+      offset =
+        vec2(between(edit rng, -11.0, 11.0), (row + between(edit rng, -0.1, 0.1)) * floe_breadth)
+      floes.push(Floe {
+        center: vec2(x, chain_y) + offset,
+        thickness: any_floe(edit rng, progress(x)),
+      })
+    }
+
+    // The chain turns less at a lead, since a bear can hardly steer as it slides.
+    sway = if lead_columns.has(column + 1) { 5.0 } else { 15.0 }
+    chain_y = between(edit rng, max(chain_y - sway, 17.0), min(chain_y + sway, 47.0))
   }
 
   floes
 }
 
-fn floe_thickness(edit rng: Rng, progress: F64) -> F64 {
-  luck = rng.float()
-  if progress < 0.08 or luck < 0.42 - 0.2 * progress {
-    between(edit rng, 165.0, 205.0)
-  } else if luck < 0.8 - 0.1 * progress {
-    between(edit rng, 105.0, 138.0)
-  } else if luck < 0.93 {
-    between(edit rng, 48.0, 75.0)
+fn thick_floe(edit rng: Rng) -> F64 { between(edit rng, 165.0, 205.0) }
+
+fn strong_floe(edit rng: Rng, progress: F64) -> F64 {
+  if rng.chance(0.5 - 0.25 * progress) {
+    thick_floe(edit rng)
   } else {
-    0.0
+    between(edit rng, 105.0, 138.0)
   }
 }
 
+fn any_floe(edit rng: Rng, progress: F64) -> F64 {
+  if rng.chance(0.62 - 0.15 * progress) { return strong_floe(edit rng, progress) }
+  if rng.chance(0.7) { between(edit rng, 48.0, 75.0) } else { 0.0 }
+}
+
 fn place_leads(edit rng: Rng) -> List<Lead> {
-  List.filled_by(lead_count, index => Lead {
-    x: 68.0 + 66.0 * F64(index) + between(edit rng, -9.0, 9.0),
-    slant: between(edit rng, -0.4, 0.4),
-    half_width: 5.0 + 1.5 * F64(index),
+  lead_columns.map(column => Lead {
+    x: F64(column) * floe_length + between(edit rng, -3.0, 3.0),
+    slant: between(edit rng, -0.25, 0.25),
+    half_width: 4.5 + 0.35 * F64(column),
   })
 }
 
@@ -106,7 +127,7 @@ fn Plan.thickness_at(self, at: Vector) -> F64 {
 
 fn Plan.is_in_lead(self, at: Vector, lead: Lead) -> Bool {
   middle = lead.x + lead.slant * (at.y - F64(start.y))
-  (at.x - middle).abs() < lead.half_width * (1.0 + 0.5 * @noise(at, 18.0, 8))
+  (at.x - middle).abs() < lead.half_width * (1.0 + 0.4 * @noise(at, 18.0, 8))
 }
 
 // Returns the floe whose center is nearest, and about how far inside its edge this spot is.

@@ -5,11 +5,11 @@ import ./grid { Point }
 import ./ice { Load, Sheet }
 
 // The tick at which the water is open.
-pub const deadline = 1200
+pub const deadline = 1400
 
 pub const gale_start = deadline - 120
-const first_gust = 200
-const ticks_per_gust = 50
+const first_gust = 280
+const ticks_per_gust = 70
 
 // In grams. This breaks the thickest ice within a tick.
 const gale_load = 8_200_000
@@ -38,7 +38,10 @@ fn gale_loads(sheet: Sheet, ticks: Size) -> List<Load> {
   for y in 0..grid.height {
     var edge = grid.width
     while sheet.at(Point { x: edge - 1, y }) is :pack { edge -= 1 }
-    for x in edge - lead_width..edge { loads.push(Load { at: Point { x, y }, grams: gale_load }) }
+    for x in edge - lead_width..edge {
+      at = Point { x, y }
+      if sheet.at(at) is :ice(_) { loads.push(Load { at, grams: gale_load }) }
+    }
   }
 
   loads
@@ -63,5 +66,5 @@ fn gust(sheet: Sheet, bear_at: Point, ticks: Size) -> Tip? {
   })
 
   edge = try column.first_where(point => sheet.at(point) is :ice(_))
-  Tip { at: edge, heading: if from_north { :south } else { :north }, reach: 10 + ticks / 25 }
+  Tip { at: edge, heading: if from_north { :south } else { :north }, reach: 10 + ticks / 30 }
 }

@@ -22,7 +22,7 @@ test "a crack runs its length through thin ice" {
 
 test "thick ice stops a crack, until the wind has risen" {
   var sheet = Sheet.new(point => ice.new_ice(if point.y < 25 { 60 } else { 180 }))
-  (ticks, gaps) = each((0, 5), (600, 16))
+  (ticks, gaps) = each((0, 5), (700, 16))
   blow(edit sheet, [Tip { at: root, heading: :south, reach: 15 }], ticks)
   expect sheet.gap_count() == gaps
 }

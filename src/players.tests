@@ -1,0 +1,107 @@
+// Players for the tests. They see only the grades of the ice, and do only what the keys can.
+import ./bear { Gait }
+import ./crossing { Crossing }
+import ./grade
+import ./grid { Point }
+import ./heading { Heading }
+import ./terrain { Seed }
+import ./wind
+
+// A `careful` player picks a line and a gait, and likes to keep near the row `lane`. The others go
+// straight across.
+pub type Style = careful(lane: Int) | only_runs | only_sprawls
+
+// A player decides five times a second.
+const ticks_per_decision = 4
+
+fn go_on(take crossing: Crossing, style: Style, ticks: Int) -> Crossing {
+  for _ in 0..ticks by ticks_per_decision {
+    if style is :careful(lane) { crossing.steer(best_heading(crossing, lane)) }
+    crossing.switch_to(match style {
+      :careful(_) => best_gait(crossing)
+      :only_runs => :run
+      :only_sprawls => :sprawl
+    })
+
+    for _ in 0..ticks_per_decision { crossing.tick() }
+  }
+
+  crossing
+}
+
+fn set_out(seed: Seed) -> Crossing { Crossing.new(terrain.generate(seed), terrain.start) }
+
+pub fn play(seed: Seed, style: Style) -> Crossing { go_on(set_out(seed), style, wind.deadline) }
+
+// Plays as one who has learned this ice, by trying each stretch in several lanes first.
+pub fn play_with_practice(seed: Seed) -> Crossing {
+  var crossing = set_out(seed)
+  while crossing.outcome is none {
+    lane = [32, 22, 42, 12, 52].max_by(lane => go_on(crossing, :careful(lane), 140).bear.center().x)
+      else panic("there are five lanes")
+    crossing = go_on(crossing, :careful(lane), 28)
+  }
+
+  crossing
+}
+
+// From 0 for ground that's fit to run on, to 12 for water.
+fn danger(crossing: Crossing, point: Point) -> Int {
+  match crossing.sheet.at(point) {
+    :shore | :pack => 0
+    :gap | :sea => 12
+    :ice(ice) => match grade.grade_of(ice.thickness) {
+      :thick | :firm => 0
+      :thin => 1
+      :frail => 3
+      :skim => 10
+    }
+  }
+}
+
+// The danger of each cell in a strip as wide as the bear, from `near` to `far` cells ahead.
+fn dangers_ahead(crossing: Crossing, heading: Heading, near: Int, far: Int) -> List<Int> {
+  var dangers = List<Int>()
+  side = heading.turned(2).step
+  for distance in near..far {
+    for offset in -2..=2 by 2 {
+      step = Point {
+        x: heading.step.x * distance + side.x * offset,
+        y: heading.step.y * distance + side.y * offset,
+      }
+
+      dangers.push(danger(crossing, crossing.bear.center().plus(step)))
+    }
+  }
+
+  dangers
+}
+
+fn best_heading(crossing: Crossing, lane: Int) -> Heading {
+  ways: [Heading; 3] = [:east, :north_east, :south_east]
+  ways.min_by(way => {
+    off_lane = (crossing.bear.center().y + 8 * way.step.y - lane).abs()
+    dangers_ahead(crossing, way, 2, 22).sum() + 20 * way.step.y.abs() + 3 * off_lane
+  }) else panic("there are three ways")
+}
+
+fn best_gait(crossing: Crossing) -> Gait {
+  underfoot = dangers_ahead(crossing, crossing.bear.heading, -1, 5)
+  if underfoot.count(danger => danger > 0) * 2 < underfoot.size { :run } else { :slide }
+}
+
+test "a careful player usually gets across at the first try" {
+  expect List
+      .filled_by(20, seed => play(u32(seed), :careful(32)).outcome == :arrived)
+      .count(won => won)
+    >= 18
+}
+
+// These are the first seeds that beat a careful player at the first try.
+test "even hard ice can be crossed with practice" {
+  expect play_with_practice(u32(each(0, 45, 57, 59, 61, 95))).outcome == :arrived
+}
+
+test "one gait alone doesn't get the bear across ordinary ice" {
+  expect play(u32(each(0..4)), each(Style.only_runs, Style.only_sprawls)).outcome == :too_late
+}
