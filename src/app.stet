@@ -9,10 +9,16 @@ pub type Action = steer(Heading) | switch_to(Gait) | run_or_slide | retry | next
 // The clock runs only while the game is `playing`.
 pub type Phase = ready | playing | finished
 
+const footprints_per_look = 20
+
 pub type App {
   pub readonly seed: Seed,
   pub readonly crossing: Crossing,
   pub readonly phase: Phase = :ready,
+  // The quickest arrival on this ice.
+  pub readonly best: Duration? = none,
+  // The footprint that the player is looking at, after the finish.
+  pub readonly viewed: Size = 0,
 }
 
 pub fn App.new(seed: Seed) -> App {
@@ -21,10 +27,14 @@ pub fn App.new(seed: Seed) -> App {
 
 pub fn App.act(edit self, action: Action) {
   match action {
-    :steer(goal) => if @phase is :playing { @crossing.steer(goal) }
+    :steer(goal) => match @phase {
+      :ready => {}
+      :playing => @crossing.steer(goal)
+      :finished => @look_along_trail(goal.step.x)
+    }
     :switch_to(gait) => @switch_to(gait)
     :run_or_slide => @switch_to(if @crossing.bear.stance is :running(_) { :slide } else { :run })
-    :retry => self = App.new(@seed)
+    :retry => self = App { ..App.new(@seed), best: @best }
     :next_ice => self = App.new(@seed +% 1)
   }
 }
@@ -37,5 +47,12 @@ fn App.switch_to(edit self, gait: Gait) {
 pub fn App.tick(edit self) {
   if @phase is not :playing { return }
   @crossing.tick()
-  if @crossing.outcome is not none { @phase = :finished }
+  outcome = @crossing.outcome else return
+  @phase = :finished
+  @viewed = @crossing.trail.size - 1
+  if outcome is :arrived { @best = min(@crossing.time(), @best else @crossing.time()) }
+}
+
+fn App.look_along_trail(edit self, direction: Int) {
+  @viewed = (@viewed + direction * footprints_per_look).clamp(0, @crossing.trail.size - 1)
 }

@@ -5,10 +5,11 @@ import ./bear { Stance }
 import ./crossing { Crossing }
 import ./grade { Grade }
 import ./motion { Pace }
+import ./picture { Paint }
 import ./scene
 
 const strong = Style { bold: true }
-const muted = Style { dim: true }
+pub const muted = Style { dim: true }
 
 table stance_word(stance: Stance) -> Str {
   :running(_)     => "RUN"
@@ -41,14 +42,18 @@ pub fn status_line(crossing: Crossing) {
 
 fn gauge(filled: Int, size: Int) -> Text { "█".repeat(filled) + "·".repeat(size - filled) }
 
-pub fn legend() {
+pub fn legend(entries: [(Paint, Str)]) {
   var runs = List<Run>()
-  for grade in Grade.all {
-    runs.push(Run { text: " ██", style: Style { color: scene.paint_of(grade).color() } })
-    runs.push(Run { text: " {grade.advice} " })
+  for (paint, meaning) in entries {
+    runs.push(Run { text: " ██", style: Style { color: paint.color() } })
+    runs.push(Run { text: " {meaning} " })
   }
 
   ui.styled_text(runs, wraps: false)
+}
+
+pub fn ice_legend() {
+  legend(Grade.all.map(grade => (scene.paint_of(grade), grade.advice)))
 }
 
 pub fn key_line(keys: Str) { ui.label(" {keys}", style: muted) }

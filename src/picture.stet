@@ -2,9 +2,9 @@
 import extra/tui { Color, Frame, Style }
 
 pub table Paint | rgb: (u8, u8, u8) {
-  sea           | (6, 26, 84)
-  gap           | (0, 8, 44)
-  skim          | (40, 46, 56)
+  sea           | (4, 20, 72)
+  gap           | (2, 16, 64)
+  skim          | (44, 48, 56)
   frail         | (72, 90, 112)
   thin          | (84, 146, 176)
   firm          | (160, 204, 220)
@@ -12,11 +12,15 @@ pub table Paint | rgb: (u8, u8, u8) {
   shore         | (128, 112, 96)
   pack          | (244, 244, 255)
   crack         | (122, 96, 150)
-  foam          | (130, 190, 250)
-  wet           | (150, 150, 120)
-  fur           | (250, 218, 140)
-  paw           | (196, 146, 76)
+  foam          | (190, 225, 255)
+  wet           | (160, 160, 136)
+  fur           | (250, 230, 176)
+  paw           | (190, 150, 96)
   nose          | (0, 0, 0)
+  ran           | (255, 140, 0)
+  slid          | (30, 200, 90)
+  crept         | (255, 225, 40)
+  swam          | (255, 40, 80)
 }
 
 // `light` is a percentage of the paint's own brightness.

@@ -3,6 +3,7 @@ import extra/term_ui as ui
 import extra/tui { Key }
 import ./app { Action, App }
 import ./crossing
+import ./finish
 import ./hud
 import ./scene
 
@@ -25,9 +26,18 @@ pub fn show(edit app: App) {
   ui.intercept_keys(event => event is :key(key, :plain) and handle_key(edit app, key))
   if app.phase is :playing and ui.every("tick", crossing.tick_length) { app.tick() }
 
+  if app.crossing.outcome is some(outcome) {
+    finish.show(app.crossing, outcome, app.viewed, app.best)
+    hud.key_line("ice {app.seed}  left/right follow the trail  r retry  n new ice  q quit")
+  } else {
+    show_crossing(app)
+  }
+}
+
+fn show_crossing(app: App) {
   hud.status_line(app.crossing)
   ui.canvas((edit frame) => scene.draw(edit frame, app.crossing))
-  hud.legend()
+  hud.ice_legend()
   hud.key_line("arrows steer  Space run/slide  z run  x slide  c sprawl  r retry  q quit")
 }
 

@@ -69,3 +69,23 @@ test "a screen of any size can be drawn" (columns: u8, rows: u8) {
   var player = Player((Int(columns), Int(rows)))
   _ = player.play(" ", 1)
 }
+
+// Types some keys, and then lets the crossing run to its end.
+fn Player.finish(edit self, keys: Str) -> Text {
+  _ = @play(keys)
+  while @app.phase is :playing { @app.tick() }
+  @play("")
+}
+
+test "at the finish the clock has stopped, and the arrows follow the trail" {
+  var player = Player()
+  expect player.finish("c").contains("70.00 s")
+  expect player.play(" z", 5).contains("70.00 s") and player.app.best is none
+
+  _ = player.play("aaad")
+  expect player.app.viewed == 1399 - 40
+  _ = player.play(right.repeat(9))
+  expect player.app.viewed == 1399
+  _ = player.play("a".repeat(99))
+  expect player.app.viewed == 0
+}

@@ -1,0 +1,111 @@
+// The screen after a crossing: the time, the swims and the broken trail.
+import extra/term_ui as ui
+import extra/tui { Frame, Run, Style }
+import ./crossing { Crossing, Outcome }
+import ./grid { Point }
+import ./hud
+import ./picture { Paint, Pixel }
+import ./pose { Pose }
+import ./scene
+
+table headline(outcome: Outcome) -> Run {
+  :arrived  => Run { text: "Safe on the pack!", style: Style { color: :green, bold: true } }
+  :too_late => Run { text: "The wind has opened the water.", style: Style { color: :red, bold: true } }
+}
+
+table trail_paint(pose: Pose) -> Paint {
+  :upright => :ran
+  :belly   => :slid
+  :spread  => :crept
+  :afloat  => :swam
+}
+
+// `viewed` is the footprint that the close-up shows.
+pub fn show(crossing: Crossing, outcome: Outcome, viewed: Size, best: Duration?) {
+  swims = crossing.plunges().size.with_noun("swim", "swims")
+  summary = "  {hud.seconds(crossing.time())}, {swims}"
+  record = if best is some(time) { "  (best on this ice {hud.seconds(time)})" } else { "" }
+  ui.styled_text(
+    [
+      Run { text: " " },
+      headline(outcome),
+      Run { text: summary },
+      Run { text: record, style: hud.muted },
+    ],
+    wraps: false,
+  )
+
+  trail = trail_pixels(crossing)
+  focus = crossing.trail[viewed].at
+  ui.with_size((columns, rows) => {
+    // The whole map gets at most half of the room.
+    scale = max(grid.width.ceil_div(max(columns, 1)), grid.height.ceil_div(max(rows, 1)))
+    height = grid.height.ceil_div(2 * scale)
+    ui.canvas(
+      height: :fixed(height),
+      (edit frame) => draw_overview(edit frame, crossing, trail, scale),
+    )
+    ui.canvas(height: :fixed(1), (edit frame) => {
+      frame.put(overview_margin(frame, scale) + focus.x / scale, 0, "▲", Style {})
+    })
+
+    ui.canvas((edit frame) => scene.draw_around(edit frame, focus, at => {
+      trail.get(at) else scene.cell_pixel(crossing.sheet.at(at), at, 0)
+    }))
+  })
+
+  hud.legend([
+    (:ran, "ran"),
+    (:slid, "slid"),
+    (:crept, "sprawled"),
+    (:swam, "swam"),
+    (:crack, "cracked"),
+    (:gap, "broken"),
+  ])
+}
+
+// The bear's path, colored by its gait, with a cross at each fall.
+fn trail_pixels(crossing: Crossing) -> Map<Point, Pixel> {
+  var pixels = Map<Point, Pixel>()
+  for footprint in crossing.trail {
+    pixels[footprint.at] = Pixel { paint: trail_paint(footprint.pose) }
+  }
+
+  for plunge in crossing.plunges() {
+    for arm in -2..=2 {
+      pixels[plunge.plus(Point { x: arm, y: arm })] = Pixel { paint: :swam }
+      pixels[plunge.plus(Point { x: arm, y: -arm })] = Pixel { paint: :swam }
+    }
+  }
+
+  pixels
+}
+
+fn overview_margin(frame: Frame, scale: Int) -> Int {
+  (frame.columns - grid.width.ceil_div(scale)) / 2
+}
+
+// Shows the whole map, with one pixel for each square of `scale` by `scale` cells.
+fn draw_overview(edit frame: Frame, crossing: Crossing, trail: Map<Point, Pixel>, scale: Int) {
+  margin = overview_margin(frame, scale)
+  picture.fill(edit frame, (x, y) => {
+    square = List.filled_by(scale * scale, index => Point {
+      x: (x - margin) * scale + index % scale,
+      y: y * scale + index / scale,
+    })
+
+    square_pixel(square, crossing, trail)
+  })
+}
+
+// The trail and the cracks are only a cell wide, so they come before whatever fills the square.
+fn square_pixel(square: [Point], crossing: Crossing, trail: Map<Point, Pixel>) -> Pixel {
+  on_trail = square.filter_map(at => trail.get(at))
+  if on_trail.any(pixel => pixel.paint is :swam) { return Pixel { paint: :swam } }
+  if on_trail.last() is some(pixel) { return pixel }
+
+  middle = square[square.size / 2]
+  ground = scene.cell_pixel(crossing.sheet.at(middle), middle, 0)
+  is_broken = ground.paint is not :sea | :gap and square.any(at => crossing.sheet.at(at) is :gap)
+  if is_broken { Pixel { ..ground, light: 55 } } else { ground }
+}
