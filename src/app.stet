@@ -4,10 +4,10 @@ import ./crossing { Crossing }
 import ./heading { Heading }
 import ./terrain { Seed }
 
-pub type Action = steer(Heading) | switch_to(Gait) | run_or_slide | retry | next_ice
+pub type Action = steer(Heading) | switch_to(Gait) | run_or_slide | pause | retry | next_ice
 
 // The clock runs only while the game is `playing`.
-pub type Phase = ready | playing | finished
+pub type Phase = ready | playing | paused | finished
 
 const footprints_per_look = 20
 
@@ -28,12 +28,17 @@ pub fn App.new(seed: Seed) -> App {
 pub fn App.act(edit self, action: Action) {
   match action {
     :steer(goal) => match @phase {
-      :ready => {}
+      :ready | :paused => {}
       :playing => @crossing.steer(goal)
       :finished => @look_along_trail(goal.step.x)
     }
     :switch_to(gait) => @switch_to(gait)
     :run_or_slide => @switch_to(if @crossing.bear.stance is :running(_) { :slide } else { :run })
+    :pause => match @phase {
+      :playing => @phase = :paused
+      :paused => @phase = :playing
+      :ready | :finished => {}
+    }
     :retry => self = App { ..App.new(@seed), best: @best }
     :next_ice => self = App.new(@seed +% 1)
   }

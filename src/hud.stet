@@ -1,12 +1,15 @@
-// The lines of text around the picture.
+// The text around the picture, and over it.
 import extra/term_ui as ui
-import extra/tui { Run, Style }
+import extra/tui { Frame, Run, Style }
 import ./bear { Stance }
-import ./crossing { Crossing }
+import ./crossing { Crossing, tick_length }
 import ./grade { Grade }
+import ./grid
 import ./motion { Pace }
 import ./picture { Paint }
 import ./scene
+import ./terrain { Seed }
+import ./wind
 
 const strong = Style { bold: true }
 pub const muted = Style { dim: true }
@@ -26,18 +29,57 @@ pub fn seconds(time: Duration) -> Text {
 
 pub fn status_line(crossing: Crossing) {
   bear = crossing.bear
-  loads = bear.loads(crossing.sheet)
   speed = (bear.motion.speed / Pace.run.cruise * 6.0).round().to_int_clamped(0, 6)
+  loads = bear.loads(crossing.sheet)
+  load = "{loads[0].grams / 1000} kg x {loads.size}"
+  ticks = crossing.trail.size
+  wind_style = Style { color: if ticks >= wind.gale_start { :red } else { :cyan } }
+  time_left = (wind.deadline - ticks).ceil_div(1s.ms() / tick_length.ms())
   ui.styled_text(
-    runs: [
+    [
       Run { text: " {stance_word(bear.stance).pad_end(7)}", style: strong },
       Run { text: gauge(speed, 6), style: Style { color: :yellow } },
-      Run { text: " {"{loads[0].grams / 1000}".pad_start(3)} kg x {"{loads.size}".pad_end(2)}" },
+      Run { text: " {load.pad_end(10)}  pack " },
+      Run { text: gauge(bear.center().x * 11 / grid.width, 10), style: Style { color: :green } },
+      Run { text: "  wind " },
+      Run { text: gauge(ticks * 11 / (wind.deadline + 1), 10), style: wind_style },
+      Run { text: " {time_left} s left".pad_start(10), style: wind_style },
       Run { text: "  swims {crossing.plunges().size}" },
-      Run { text: "  {seconds(crossing.time()).pad_start(7)}" },
     ],
     wraps: false,
   )
+}
+
+// The most pressing thing to tell the player, if there's any.
+fn warning(crossing: Crossing) -> Str? {
+  if crossing.trail.size >= wind.gale_start { return "Gale! The water is opening at the pack" }
+  if crossing.is_adrift { return "Adrift! Get off this plate" }
+  if crossing.bear.is_in_water() { return "Swim to ice that will bear you" }
+  none
+}
+
+pub fn draw_warning(edit frame: Frame, crossing: Crossing) {
+  text = " {warning(crossing) else return} "
+  frame.put((frame.columns - text.size) / 2, 0, text, Style { bold: true, reverse: true })
+}
+
+pub fn briefing(seed: Seed) {
+  ui.overlay(:center, () => ui.panel("Bear on Thin Ice", padding: (1, 0), () => {
+    ui.label("Reach the pack, far to the right, before")
+    ui.label("the wind opens the water.")
+    ui.label("")
+    ui.label("Run on pale ice to build up speed.")
+    ui.label("Slide over blue ice, and fast over gray.")
+    ui.label("Sprawl when nothing else will hold.")
+    ui.label("")
+    ui.label("Ice {seed}. Press Space to run.", style: strong)
+  }))
+}
+
+pub fn pause_notice() {
+  ui.overlay(:center, () => ui.panel("Paused", padding: (1, 0), () => {
+    ui.label("p go on  r retry  n new ice  q quit")
+  }))
 }
 
 fn gauge(filled: Int, size: Int) -> Text { "█".repeat(filled) + "·".repeat(size - filled) }

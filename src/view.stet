@@ -16,6 +16,7 @@ table action_for(key: Key) -> Action? {
   :char('z') or :char('1') => :switch_to(:run)
   :char('x') or :char('2') => :switch_to(:slide)
   :char('c') or :char('3') => :switch_to(:sprawl)
+  :char('p') or :escape    => :pause
   :char('r')               => :retry
   :char('n')               => :next_ice
   else                     => none
@@ -36,9 +37,15 @@ pub fn show(edit app: App) {
 
 fn show_crossing(app: App) {
   hud.status_line(app.crossing)
-  ui.canvas((edit frame) => scene.draw(edit frame, app.crossing))
+  ui.canvas((edit frame) => {
+    scene.draw(edit frame, app.crossing)
+    hud.draw_warning(edit frame, app.crossing)
+  })
+
   hud.ice_legend()
-  hud.key_line("arrows steer  Space run/slide  z run  x slide  c sprawl  r retry  q quit")
+  hud.key_line("arrows steer  Space run/slide  z run  x slide  c sprawl  p pause  q quit")
+  if app.phase is :ready { hud.briefing(app.seed) }
+  if app.phase is :paused { hud.pause_notice() }
 }
 
 // Returns false if the key isn't one of the game's. Caps Lock makes no difference.

@@ -28,14 +28,17 @@ fn Player.play(edit self, keys: Str, ticks: Int = 0) -> Text {
 
 test "the clock waits for the first move" {
   var player = Player()
-  expect player.play("", 20).contains(" 0.00 s")
-  expect player.play(" ", 21).contains(" 1.05 s")
+  expect player.play("", 40).contains("Ice 1. Press Space to run.")
+  expect player.app.crossing.time() == 0s
+  screen = player.play(" ", 21)
+  expect screen.contains("69 s left") and not screen.contains("Press Space")
+  expect player.app.crossing.time() == 1050ms
 }
 
 test "Space switches between running and sliding, and the screen shows the load" {
   var player = Player()
   expect player.play(" ", 20).contains("RUN    ████·· 225 kg x 2")
-  expect player.play(" ").contains("SLIDE  ████··  30 kg x 15")
+  expect player.play(" ").contains("SLIDE  ████·· 30 kg x 15")
   expect player.play(" ").contains("RUN")
 }
 
@@ -57,11 +60,28 @@ test "an arrow turns the bear an eighth of the way round" {
   expect player.app.crossing.bear.heading == :east
 }
 
+test "a pause stops the clock and the bear" {
+  var player = Player()
+  _ = player.play(" ", 10)
+  expect player.play("{each("p", "\x1b")}cw", 30).contains("Paused")
+  expect player.app.crossing.time() == 500ms and player.app.crossing.bear.heading == :east
+  expect player.play("p", 10).contains("RUN") and player.app.crossing.time() == 1s
+}
+
+test "the player is warned of a swim and of the gale" {
+  var player = Player()
+  _ = player.play(" ")
+  while not player.app.crossing.bear.is_in_water() { player.app.tick() }
+  expect player.play("").contains("swims 1") and player.play("").contains("Swim to ice")
+  while player.app.crossing.time() < 64s { player.app.tick() }
+  expect player.play("").contains("Gale!") and player.play("").contains(" 6 s left")
+}
+
 test "r starts the same ice again, and n starts other ice" {
   var player = Player()
   _ = player.play(" ", 60)
   (key, seed) = each(("r", u32(1)), ("n", u32(2)))
-  expect player.play(key).contains(" 0.00 s")
+  expect player.play(key).contains("70 s left")
   expect player.app.crossing.sheet.cells == App.new(seed).crossing.sheet.cells
 }
 
