@@ -67,7 +67,7 @@ pub fn Crossing.tick(edit self) {
   }
 
   if @outcome is not none { return }
-  if @trail.size % ticks_per_drift == 0 { @is_adrift = drift(edit @sheet, edit @bear) }
+  if @trail.size % ticks_per_drift == 0 { @is_adrift = drift(edit @sheet, edit @bear, edit @wind) }
   @bear.advance(@sheet)
   @wind.advance(@sheet, @bear, @trail.size)
   load_ice(edit @sheet, @bear, @wind.loads(@sheet, @trail.size))
@@ -93,9 +93,10 @@ fn load_ice(edit sheet: Sheet, bear: Bear, wind_loads: [Load]) {
 }
 
 // Moves the loose plates. The bear goes too if they bear most of it, and then this returns true.
-fn drift(edit sheet: Sheet, edit bear: Bear) -> Bool {
+fn drift(edit sheet: Sheet, edit bear: Bear, edit wind: Wind) -> Bool {
   touched = bear.touched(sheet)
   was_loose = sheet.drift()
+  wind.carry_tips(was_loose)
   on_loose_ice = touched.count(point => point.place() is some(place) and was_loose[place])
   is_carried = on_loose_ice * 2 > touched.size
   if is_carried { bear.carry(Heading.south.step) }

@@ -53,6 +53,13 @@ pub fn Wind.advance(edit self, sheet: Sheet, bear: Bear, ticks: Size) {
   if gust(sheet, bear.center(), ticks) is some(tip) { @tips.push(tip) }
 }
 
+// A crack in a plate drifts with the plate.
+pub fn Wind.carry_tips(edit self, was_loose: [Bool]) {
+  for edit tip in @tips {
+    if tip.at.place() is some(place) and was_loose[place] { tip.at.y += 1 }
+  }
+}
+
 // A gust starts a crack at one edge of the ice or the other. It does so a little ahead of the bear,
 // where the player can see it coming. The later it is, the farther the crack may run.
 fn gust(sheet: Sheet, bear_at: Point, ticks: Size) -> Tip? {

@@ -73,3 +73,14 @@ test "the gale leaves even the thickest ice a wide lead away from the pack" {
     for x in 0..300 { expect (sheet.at(Point { x, y }) is :gap) == (x >= 280) }
   }
 }
+
+test "a crack's tip stays on the same piece of a drifting plate" {
+  var sheet = Sheet.new(_ => ice.new_ice(160))
+  var wind = Wind { tips: [Tip { at: root, heading: :east, reach: 15 }] }
+  for _ in 0..5 {
+    sheet.press(wind.loads(sheet, 700))
+    wind.carry_tips(sheet.drift())
+  }
+
+  expect sheet.cells.count(cell => cell is :ice(ice) and ice.is_cracked()) == 1
+}
