@@ -1,4 +1,5 @@
 // The screen after a crossing: the time, the swims and the broken trail.
+import colors { ColorSupport }
 import extra/term_ui as ui
 import extra/tui { Frame, Run, Style }
 import ./crossing { Crossing, Outcome }
@@ -21,7 +22,13 @@ table trail_paint(pose: Pose) -> Paint {
 }
 
 // `viewed` is the footprint that the close-up shows.
-pub fn show(crossing: Crossing, outcome: Outcome, viewed: Size, best: Duration?) {
+pub fn show(
+  crossing: Crossing,
+  outcome: Outcome,
+  viewed: Size,
+  best: Duration?,
+  palette: ColorSupport,
+) {
   swims = crossing.plunges().size.with_noun("swim", "swims")
   summary = "  {hud.seconds(crossing.time())}, {swims}"
   record = if best is some(time) { "  (best on this ice {hud.seconds(time)})" } else { "" }
@@ -43,18 +50,18 @@ pub fn show(crossing: Crossing, outcome: Outcome, viewed: Size, best: Duration?)
     height = grid.height.ceil_div(2 * scale)
     ui.canvas(
       height: :fixed(height),
-      (edit frame) => draw_overview(edit frame, crossing, trail, scale),
+      (edit frame) => draw_overview(edit frame, palette, crossing, trail, scale),
     )
     ui.canvas(height: :fixed(1), (edit frame) => {
       frame.put(overview_margin(frame, scale) + focus.x / scale, 0, "▲", Style {})
     })
 
-    ui.canvas((edit frame) => scene.draw_around(edit frame, focus, at => {
+    ui.canvas((edit frame) => scene.draw_around(edit frame, palette, focus, at => {
       trail.get(at) else scene.cell_pixel(crossing.sheet.at(at), at, 0)
     }))
   })
 
-  hud.legend([
+  hud.legend(palette, [
     (:ran, "ran"),
     (:slid, "slid"),
     (:crept, "sprawled"),
@@ -86,9 +93,15 @@ fn overview_margin(frame: Frame, scale: Int) -> Int {
 }
 
 // Shows the whole map, with one pixel for each square of `scale` by `scale` cells.
-fn draw_overview(edit frame: Frame, crossing: Crossing, trail: Map<Point, Pixel>, scale: Int) {
+fn draw_overview(
+  edit frame: Frame,
+  palette: ColorSupport,
+  crossing: Crossing,
+  trail: Map<Point, Pixel>,
+  scale: Int,
+) {
   margin = overview_margin(frame, scale)
-  picture.fill(edit frame, (x, y) => {
+  picture.fill(edit frame, palette, (x, y) => {
     square = List.filled_by(scale * scale, index => Point {
       x: (x - margin) * scale + index % scale,
       y: y * scale + index / scale,

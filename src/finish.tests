@@ -5,7 +5,7 @@ fn finish_frame(crossing: Crossing, size: (Int, Int)) -> Frame {
   outcome = crossing.outcome else panic("it hasn't finished")
   var session = ui.Session.new(size)
   session.render((edit provider) => with ui.View = edit provider {
-    show(crossing, outcome, 0, none)
+    show(crossing, outcome, 0, none, :true_color)
   })
 }
 

@@ -1,4 +1,5 @@
 // The text around the picture, and over it.
+import colors { ColorSupport }
 import extra/term_ui as ui
 import extra/tui { Frame, Run, Style }
 import ./bear { Stance }
@@ -84,18 +85,17 @@ pub fn pause_notice() {
 
 fn gauge(filled: Int, size: Int) -> Text { "█".repeat(filled) + "·".repeat(size - filled) }
 
-pub fn legend(entries: [(Paint, Str)]) {
+pub fn legend(palette: ColorSupport, entries: [(Paint, Str)]) {
   var runs = List<Run>()
   for (paint, meaning) in entries {
-    runs.push(Run { text: " ██", style: Style { color: paint.color() } })
-    runs.push(Run { text: " {meaning} " })
+    runs.extend([Run { text: " " }, paint.swatch(palette), Run { text: " {meaning} " }])
   }
 
   ui.styled_text(runs, wraps: false)
 }
 
-pub fn ice_legend() {
-  legend(Grade.all.map(grade => (scene.paint_of(grade), grade.advice)))
+pub fn ice_legend(palette: ColorSupport) {
+  legend(palette, Grade.all.map(grade => (scene.paint_of(grade), grade.advice)))
 }
 
 pub fn key_line(keys: Str) { ui.label(" {keys}", style: muted) }

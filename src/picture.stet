@@ -1,26 +1,29 @@
 // A grid of square pixels, which the terminal shows two to a character.
-import extra/tui { Color, Frame, Style }
+import colors { ColorSupport }
+import extra/tui { Color, Frame, Run, Style }
 
-pub table Paint | rgb: (u8, u8, u8) {
-  sea           | (4, 20, 72)
-  gap           | (2, 16, 64)
-  skim          | (44, 48, 56)
-  frail         | (72, 90, 112)
-  thin          | (84, 146, 176)
-  firm          | (160, 204, 220)
-  thick         | (226, 238, 246)
-  shore         | (128, 112, 96)
-  pack          | (244, 244, 255)
-  crack         | (122, 96, 150)
-  foam          | (190, 225, 255)
-  wet           | (160, 160, 136)
-  fur           | (250, 230, 176)
-  paw           | (190, 150, 96)
-  nose          | (0, 0, 0)
-  ran           | (255, 140, 0)
-  slid          | (30, 200, 90)
-  crept         | (255, 225, 40)
-  swam          | (255, 40, 80)
+// A terminal with few colors or none shows `glyph` in the `basic` color. Then there's one glyph for
+// two pixels, and the paint that's lower in this table wins.
+pub table Paint | rgb: (u8, u8, u8) | glyph: Str | basic: Color {
+  thick         | (226, 238, 246)   | "█"        | :white
+  firm          | (160, 204, 220)   | "▓"        | :white
+  thin          | (84, 146, 176)    | "▒"        | :cyan
+  frail         | (72, 90, 112)     | "░"        | :cyan
+  skim          | (44, 48, 56)      | "."        | :cyan
+  shore         | (128, 112, 96)    | "#"        | :green
+  pack          | (244, 244, 255)   | "^"        | :white
+  sea           | (4, 20, 72)       | "~"        | :blue
+  crack         | (122, 96, 150)    | "x"        | :magenta
+  gap           | (2, 16, 64)       | " "        | :blue
+  foam          | (190, 225, 255)   | "*"        | :white
+  wet           | (160, 160, 136)   | "o"        | :yellow
+  fur           | (250, 230, 176)   | "@"        | :yellow
+  paw           | (190, 150, 96)    | "o"        | :yellow
+  nose          | (0, 0, 0)         | "•"        | :yellow
+  ran           | (255, 140, 0)     | "R"        | :yellow
+  slid          | (30, 200, 90)     | "="        | :green
+  crept         | (255, 225, 40)    | "+"        | :yellow
+  swam          | (255, 40, 80)     | "W"        | :red
 }
 
 // `light` is a percentage of the paint's own brightness.
@@ -35,20 +38,50 @@ fn lit(channel: u8, light: Int) -> u8 { u8((Int(channel) * light / 100).clamp(0,
 
 pub fn Paint.color(self) -> Color { Pixel { paint: self }.color() }
 
+fn has_many_colors(palette: ColorSupport) -> Bool { palette is :ansi256 | :true_color }
+
+// A sample of the paint, for a legend.
+pub fn Paint.swatch(self, palette: ColorSupport) -> Run {
+  if has_many_colors(palette) {
+    Run { text: "██", style: Style { color: @color() } }
+  } else {
+    Run { text: @glyph.repeat(2), style: Style { color: @basic } }
+  }
+}
+
 // Fills the frame. `pixel_at` is given a column, and a row counted in half characters.
-pub fn fill(edit frame: Frame, pixel_at: fn(Int, Int) -> Pixel) {
+pub fn fill(edit frame: Frame, palette: ColorSupport, pixel_at: fn(Int, Int) -> Pixel) {
   for row in 0..frame.rows {
     for column in 0..frame.columns {
       upper = pixel_at(column, 2 * row)
       lower = pixel_at(column, 2 * row + 1)
-      frame.put(column, row, "▀", Style { color: upper.color(), background: lower.color() })
+      if has_many_colors(palette) {
+        frame.put(column, row, "▀", Style { color: upper.color(), background: lower.color() })
+      } else {
+        paint = if Int(upper.paint) > Int(lower.paint) { upper.paint } else { lower.paint }
+        frame.put(column, row, paint.glyph, Style { color: paint.basic })
+      }
     }
   }
 }
 
 test "a character shows the upper pixel in front, and the lower one behind" {
   var frame = Frame.new((1, 1))
-  fill(edit frame, (_, y) => Pixel { paint: :shore, light: if y == 0 { 50 } else { 200 } })
+  fill(edit frame, :true_color, (_, y) => Pixel {
+    paint: :shore,
+    light: if y == 0 { 50 } else { 200 },
+  })
+
   style = Style { color: :rgb(64, 56, 48), background: :rgb(255, 224, 192) }
-  expect frame.runs() == [[tui.Run { text: "▀", style }]]
+  expect frame.runs() == [[Run { text: "▀", style }]]
+}
+
+test "with few colors, each grade has its own glyph and a crack isn't hidden" {
+  var frame = Frame.new((6, 1))
+  paints: [Paint; 6] = [:thick, :firm, :thin, :frail, :skim, :crack]
+  fill(edit frame, each(ColorSupport.ansi16, ColorSupport.no_color), (x, y) => Pixel {
+    paint: if y == 0 { :thick } else { paints[x] },
+  })
+
+  expect frame.text().trim() == "█▓▒░.x"
 }

@@ -1,4 +1,5 @@
 // Paints the ice and the bear, as seen from above.
+import colors { ColorSupport }
 import extra/tui { Frame }
 import ./bear { Bear }
 import ./crossing { Crossing }
@@ -90,11 +91,19 @@ fn add_splash(edit pixels: Map<Point, Pixel>, center: Point, age: Int) {
 
 // Shows a part of the map, with `focus` in the middle unless the map ends too soon for that. A
 // large frame shows it enlarged.
-pub fn draw_around(edit frame: Frame, focus: Point, pixel_at: fn(Point) -> Pixel) {
+pub fn draw_around(
+  edit frame: Frame,
+  palette: ColorSupport,
+  focus: Point,
+  pixel_at: fn(Point) -> Pixel,
+) {
   zoom = max(1, min(frame.columns / 80, frame.rows / 20))
   left = window_start(focus.x, frame.columns / zoom, grid.width)
   top = window_start(focus.y, frame.rows * 2 / zoom, grid.height)
-  picture.fill(edit frame, (x, y) => pixel_at(Point { x: left + x / zoom, y: top + y / zoom }))
+  picture.fill(edit frame, palette, (x, y) => pixel_at(Point {
+    x: left + x / zoom,
+    y: top + y / zoom,
+  }))
 }
 
 fn window_start(focus: Int, window: Int, whole: Int) -> Int {
@@ -102,11 +111,11 @@ fn window_start(focus: Int, window: Int, whole: Int) -> Int {
 }
 
 // Follows the bear, and leaves most of the frame for the ice ahead of it.
-pub fn draw(edit frame: Frame, crossing: Crossing) {
+pub fn draw(edit frame: Frame, palette: ColorSupport, crossing: Crossing) {
   ticks = crossing.trail.size
   sprite = bear_pixels(crossing.bear, ticks)
   focus = crossing.bear.center().plus(Point { x: min(frame.columns / 5, 16), y: 0 })
-  draw_around(edit frame, focus, at => sprite.get(at) else {
+  draw_around(edit frame, palette, focus, at => sprite.get(at) else {
     ground = cell_pixel(crossing.sheet.at(at), at, ticks)
     is_shaded = sprite.has(at.plus(Point { x: 0, y: -1 })) and not crossing.bear.is_in_water()
     if is_shaded { Pixel { ..ground, light: ground.light - 25 } } else { ground }

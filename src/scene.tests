@@ -24,7 +24,7 @@ fn brightness(cell: Cell) -> Int {
 test "the bear is in view wherever it is" {
   at = Point { x: each(0, 160, 319), y: each(0, 32, 63) }
   var frame = Frame.new(each((30, 8), (80, 21), (170, 45), (400, 30)))
-  draw(edit frame, Crossing.new(Sheet.new(_ => :sea), at))
+  draw(edit frame, :true_color, Crossing.new(Sheet.new(_ => :sea), at))
   spine = Pixel { paint: :fur, light: 108 }.color()
   expect frame.runs()
     .any(row => row.any(run => run.style.color == spine or run.style.background == spine))

@@ -1,4 +1,5 @@
 // What the screen shows, and what each key does.
+import colors { ColorSupport }
 import extra/term_ui as ui
 import extra/tui { Key }
 import ./app { Action, App }
@@ -23,26 +24,26 @@ table action_for(key: Key) -> Action? {
 }
 
 // This runs again after every key or timer, so it changes the state only inside a handler.
-pub fn show(edit app: App) {
+pub fn show(edit app: App, palette: ColorSupport) {
   ui.intercept_keys(event => event is :key(key, :plain) and handle_key(edit app, key))
   if app.phase is :playing and ui.every("tick", crossing.tick_length) { app.tick() }
 
   if app.crossing.outcome is some(outcome) {
-    finish.show(app.crossing, outcome, app.viewed, app.best)
+    finish.show(app.crossing, outcome, app.viewed, app.best, palette)
     hud.key_line("ice {app.seed}  left/right follow the trail  r retry  n new ice  q quit")
   } else {
-    show_crossing(app)
+    show_crossing(app, palette)
   }
 }
 
-fn show_crossing(app: App) {
+fn show_crossing(app: App, palette: ColorSupport) {
   hud.status_line(app.crossing)
   ui.canvas((edit frame) => {
-    scene.draw(edit frame, app.crossing)
+    scene.draw(edit frame, palette, app.crossing)
     hud.draw_warning(edit frame, app.crossing)
   })
 
-  hud.ice_legend()
+  hud.ice_legend(palette)
   hud.key_line("arrows steer  Space run/slide  z run  x slide  c sprawl  p pause  q quit")
   if app.phase is :ready { hud.briefing(app.seed) }
   if app.phase is :paused { hud.pause_notice() }

@@ -11,7 +11,7 @@ fn Player.new(size: (Int, Int) = (80, 24)) -> Player {
 }
 
 fn Player.look(edit self) -> Frame {
-  @session.render((edit provider) => with ui.View = edit provider { show(edit @app) })
+  @session.render((edit provider) => with ui.View = edit provider { show(edit @app, :true_color) })
 }
 
 // Types some keys and lets some ticks pass. Returns the text that's then on the screen.
