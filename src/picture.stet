@@ -8,9 +8,9 @@ pub table Paint | rgb: (u8, u8, u8) | glyph: Str | basic: Color {
   thick         | (226, 238, 246)   | "█"        | :white
   firm          | (160, 204, 220)   | "▓"        | :white
   thin          | (84, 146, 176)    | "▒"        | :cyan
-  frail         | (72, 90, 112)     | "░"        | :cyan
+  frail         | (76, 89, 104)     | "░"        | :cyan
   skim          | (44, 48, 56)      | "."        | :cyan
-  shore         | (128, 112, 96)    | "#"        | :green
+  shore         | (112, 104, 98)    | "#"        | :green
   pack          | (244, 244, 255)   | "^"        | :white
   sea           | (4, 20, 72)       | "~"        | :blue
   crack         | (122, 96, 150)    | "x"        | :magenta
@@ -72,7 +72,7 @@ test "a character shows the upper pixel in front, and the lower one behind" {
     light: if y == 0 { 50 } else { 200 },
   })
 
-  style = Style { color: :rgb(64, 56, 48), background: :rgb(255, 224, 192) }
+  style = Style { color: :rgb(56, 52, 49), background: :rgb(224, 208, 196) }
   expect frame.runs() == [[Run { text: "▀", style }]]
 }
 

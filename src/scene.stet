@@ -5,6 +5,7 @@ import ./bear { Bear }
 import ./crossing { Crossing }
 import ./grade { Grade }
 import ./grid { Point }
+import ./heading { Heading }
 import ./ice { Cell, Ice, full_strength }
 import ./motion
 import ./picture { Paint, Pixel }
@@ -114,10 +115,27 @@ fn window_start(focus: Int, window: Int, whole: Int) -> Int {
 pub fn draw(edit frame: Frame, palette: ColorSupport, crossing: Crossing) {
   ticks = crossing.trail.size
   sprite = bear_pixels(crossing.bear, ticks)
+  shadow = shadow_of(crossing.bear)
   focus = crossing.bear.center().plus(Point { x: min(frame.columns / 5, 16), y: 0 })
   draw_around(edit frame, palette, focus, at => sprite.get(at) else {
     ground = cell_pixel(crossing.sheet.at(at), at, ticks)
-    is_shaded = sprite.has(at.plus(Point { x: 0, y: -1 })) and not crossing.bear.is_in_water()
-    if is_shaded { Pixel { ..ground, light: ground.light - 25 } } else { ground }
+    Pixel { ..ground, light: ground.light - (shadow.get(at) else 0) }
   })
+}
+
+// How much to darken each cell around the bear, which would be hard to see on white ice otherwise.
+fn shadow_of(bear: Bear) -> Map<Point, Int> {
+  var shadow = Map<Point, Int>()
+  for (side, depth) in [
+    (Heading.north, 20),
+    (Heading.west, 20),
+    (Heading.east, 20),
+    (Heading.south, 36),
+  ] {
+    for mark in bear.pose().marks(bear.heading) {
+      shadow[bear.center().plus(mark.at).plus(side.step)] = depth
+    }
+  }
+
+  shadow
 }
