@@ -1,5 +1,4 @@
 // The bear: how it moves, and where its weight goes.
-import arrays
 import ./grid { Point }
 import ./heading { Heading }
 import ./ice { Load, Sheet }
@@ -72,7 +71,8 @@ pub fn Bear.switch_to(edit self, gait: Gait, sheet: Sheet) {
 pub fn Bear.carry(edit self, step: Point) {
   @motion.shift(motion.position_of(step))
   if @stance is :running(stride) {
-    @stance = :running(Stride { ..stride, paws: arrays.map(stride.paws, paw => paw.plus(step)) })
+    @stance =
+      :running(Stride { ..stride, paws: [stride.paws[0].plus(step), stride.paws[1].plus(step)] })
   }
 }
 

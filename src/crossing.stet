@@ -66,6 +66,9 @@ pub fn Crossing.tick(edit self) {
       and (@outcome == :arrived) == is_on_pack(@bear, @sheet)
   }
 
+  // The bear's weight is on the ice in every tick, and only once.
+  claim if old @outcome is none { load_ice.calls.size == 1 and Sheet.press.calls.size == 1 }
+
   if @outcome is not none { return }
   if @trail.size % ticks_per_drift == 0 { @is_adrift = drift(edit @sheet, edit @bear, edit @wind) }
   @bear.advance(@sheet)

@@ -1,4 +1,6 @@
+import random
 import ./ice { Cell }
+import ./terrain
 
 const start = Point { x: 5, y: 20 }
 
@@ -62,4 +64,69 @@ test "a loose plate carries the bear, and fast ice doesn't" {
   crossing.wait(10 * ticks_per_drift)
   expect crossing.bear.center().y == 20 + rows_carried
   expect crossing.is_adrift == (rows_carried > 0) and crossing.plunges().is_empty()
+}
+
+// Finds the loose ice by a search of its own, over points and not places.
+fn loose_ice(sheet: Sheet) -> Set<Point> {
+  points = List.filled_by(grid.cell_count, place => grid.point_of(place))
+  var held = points.filter(point => sheet.at(point) is :shore | :pack), is_held = Set.of(held)
+  while held.pop() is some(point) {
+    for (x, y) in [(1, 0), (-1, 0), (0, 1), (0, -1)] {
+      next = Point { x: point.x + x, y: point.y + y }
+      if sheet.at(next) is :ice(_) and not is_held.has(next) {
+        is_held.add(next)
+        held.push(next)
+      }
+    }
+  }
+
+  Set.of(points.filter(point => sheet.at(point) is :ice(_) and not is_held.has(point)))
+}
+
+// Checks one tick against the three rules in SPEC.md.
+fn check_tick(before: Crossing, after: Crossing) {
+  var drifted = before.sheet
+  if before.trail.size % ticks_per_drift == 0 {
+    was_loose = drifted.drift()
+    loose = loose_ice(before.sheet)
+    expect was_loose.count(is_loose => is_loose) == loose.size
+    expect loose.all(point => point.place() is some(place) and was_loose[place])
+  }
+
+  weight = after.bear.loads(drifted)
+  center = after.bear.center()
+  expect weight.sum(load => load.grams) == 450_000
+  expect weight.all(load => (load.at.x - center.x).abs() <= 6 and (load.at.y - center.y).abs() <= 6)
+  expect after.bear.is_in_water() or weight.all(load => drifted.at(load.at).is_solid())
+
+  loads = weight + after.wind.loads(drifted, before.trail.size)
+  for place, cell in drifted.cells {
+    if after.sheet.cells[place] != cell {
+      grams = loads.filter(load => load.at.place() == place).sum(load => load.grams)
+      expect cell is :ice(ice) and grams > ice.strength
+    }
+  }
+
+  for load in weight {
+    if drifted.at(load.at) is :ice(ice) and load.grams > ice.strength {
+      expect not after.sheet.at(load.at).can_bear(ice.strength)
+    }
+  }
+}
+
+test "the rules hold in every tick of a whole crossing, whatever the player does" {
+  seed = u32(each(0..6))
+  var crossing = Crossing.new(terrain.generate(seed), terrain.start), rng = random.new(seed)
+  crossing.switch_to(:run)
+  while crossing.outcome is none {
+    if rng.chance(0.05) { crossing.steer(Heading.all[rng.below(8)]) }
+    if rng.chance(0.05) { crossing.steer(:east) }
+    if rng.chance(0.1) {
+      crossing.switch_to([Gait.run, :run, :run, :slide, :sprawl][rng.below(5)])
+    }
+
+    before = crossing
+    crossing.tick()
+    check_tick(before, crossing)
+  }
 }

@@ -108,5 +108,10 @@ pub fn Sheet.drift(edit self) -> List<Bool> {
   claim every place in 0..cell_count { result[place] == plates.is_loose(old @cells, place) }
   claim every place in 0..cell_count { @cells[place] == plates.after_drift(old @cells, place) }
 
+  // Nothing that's connected to the shore or the pack ever moves from under the bear.
+  claim every place in 0..cell_count {
+    if plates.is_connected(old @cells, place) { @cells[place] == old @cells[place] }
+  }
+
   plates.drift(edit @cells)
 }

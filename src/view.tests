@@ -109,3 +109,11 @@ test "at the finish the clock has stopped, and the arrows follow the trail" {
   _ = player.play("a".repeat(99))
   expect player.app.viewed == 0
 }
+
+test "no keys can stop the game from being drawn" (steps: List<(u8, u8)>) {
+  var player = Player((40, 12))
+  for (key, ticks) in steps.first_items(12) {
+    keys = [" ", "z", "x", "c", "p", "r", "n", "a", up, right, "?"]
+    expect player.play(keys[Int(key) % keys.size], ticks % 4).contains(" kg x ")
+  }
+}
