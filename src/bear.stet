@@ -11,7 +11,10 @@ pub type Gait = run | slide | sprawl
 
 // A running bear has one forepaw and the opposite hind paw on the ice. They stay where they were
 // planted, while the body passes over them.
-pub data Stride { paws: [Point; 2], ticks: Size, leads_left: Bool }
+//
+// A bear that gets up has to finish its first stride, and `next_gait` is what it will do then.
+// Otherwise a player could gain speed on any ice, with steps too brief to break it.
+pub data Stride { paws: [Point; 2], ticks: Size, leads_left: Bool, next_gait: Gait? }
 
 // A bear that falls in flounders for a while before it can swim.
 pub type Stance = running(Stride) | sliding | sprawling | floundering(ticks: Size) | swimming
@@ -60,8 +63,13 @@ pub fn Bear.switch_to(edit self, gait: Gait, sheet: Sheet) {
   claim @is_in_water() == (old self).is_in_water()
 
   if @is_in_water() { return }
+  if @stance is :running(stride) and stride.next_gait is not none {
+    @stance = :running(Stride { ..stride, next_gait: gait })
+    return
+  }
+
   match gait {
-    :run => if @stance is not :running(_) { @start_stride(true, sheet) }
+    :run => if @stance is not :running(_) { @start_stride(true, :run, sheet) }
     :slide => @stance = if @motion.speed >= slowest_slide { :sliding } else { :sprawling }
     :sprawl => @stance = :sprawling
   }
@@ -83,7 +91,10 @@ pub fn Bear.advance(edit self, sheet: Sheet) {
     :running(stride) if stride.ticks + 1 < stride_ticks => {
       @stance = :running(Stride { ..stride, ticks: stride.ticks + 1 })
     }
-    :running(stride) => @start_stride(not stride.leads_left, sheet)
+    :running(stride) => {
+      @start_stride(not stride.leads_left, none, sheet)
+      if stride.next_gait is some(gait) { @switch_to(gait, sheet) }
+    }
     :sliding => if @motion.speed < slowest_slide { @stance = :sprawling }
     :sprawling => {}
     :floundering(ticks) => {
@@ -123,13 +134,13 @@ fn Bear.pace(self, sheet: Sheet) -> Pace {
   }
 }
 
-fn Bear.start_stride(edit self, leads_left: Bool, sheet: Sheet) {
+fn Bear.start_stride(edit self, leads_left: Bool, next_gait: Gait?, sheet: Sheet) {
   ahead = motion.direction(@heading.angle())
   aside = ahead.perpendicular() * if leads_left { -2.0 } else { 2.0 }
   fore = motion.nearest_cell(@motion.position + ahead * 3.0 + aside)
   hind = motion.nearest_cell(@motion.position - ahead * 1.5 - aside)
   paws = [foothold(fore, sheet), foothold(hind, sheet)]
-  @stance = :running(Stride { paws, ticks: 0, leads_left })
+  @stance = :running(Stride { paws, ticks: 0, leads_left, next_gait })
 }
 
 // A paw that would land in a narrow crack lands beside it.

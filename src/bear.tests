@@ -12,7 +12,7 @@ fn Bear.go(edit self, edit sheet: Sheet, ticks: Int) {
 
 fn at_full_speed(sheet: Sheet) -> Bear {
   var bear = Bear { motion: Motion { ..Motion.resting_at(start), speed: Pace.run.cruise } }
-  bear.switch_to(:run, sheet)
+  bear.start_stride(true, none, sheet)
   bear
 }
 
@@ -146,4 +146,26 @@ test "a swimmer can't run or slide out of the water" {
   bear.go(edit sheet, each(1, 50))
   bear.switch_to(each(Gait.all), sheet)
   expect bear.is_in_water()
+}
+
+// A held Space key does this.
+test "flicking between a run and a slide doesn't carry the bear over thin ice" {
+  var sheet = band_of(ice.new_ice(60), 100), bear = at_full_speed(sheet)
+  ticks_per_flick = each(1..=8)
+  while bear.center().x < 130 and not bear.is_in_water() {
+    bear.switch_to(if bear.stance is :running(_) { :slide } else { :run }, sheet)
+    bear.go(edit sheet, ticks_per_flick)
+  }
+
+  expect bear.is_in_water()
+}
+
+test "a gait that's chosen during the first stride begins when that ends" {
+  var sheet = even_ice(200), bear = Bear.new(start)
+  bear.switch_to(:run, sheet)
+  bear.switch_to(:sprawl, sheet)
+  bear.go(edit sheet, stride_ticks - 1)
+  expect bear.stance is :running(_)
+  bear.go(edit sheet, 1)
+  expect bear.stance is :sprawling
 }
