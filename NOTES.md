@@ -16,3 +16,22 @@ SPEC.md is a short brief. These are the readings that were chosen.
 4. The color of the ice tells the truth about what it will bear.
 5. The bear wins only by reaching the pack before the wind opens the water, and a good player can.
 6. The finish shows the true time, swims and trail.
+
+## Other rules
+- Ice that's h cm thick bears h² kg on a cell. Overloaded ice loses a twelfth of the excess in each
+  tick of 50 ms, and breaks when it has no strength left.
+- A paw or a flank that's over water bears nothing, so the rest bears more. A swimmer's weight is on
+  the cells that it floats in, and breaks any thin ice among them.
+- A running bear falls in when both paws lose their footing, and one that's lying down when fewer
+  than 6 cells hold it. Each fall is one swim, and begins with 1.5 s of floundering.
+- A bear that gets up to run finishes its first stride, 0.25 s, before it can change its gait.
+- A slide that's too slow becomes a sprawl. The bear never stands still on the ice.
+- About one in five cells that the bear cracks starts a crack that grows. Thick ice holds a crack up
+  until the wind has risen.
+- From 14 s on, a gust every 3.5 s starts a crack at the edge of the ice, ahead of the bear.
+- In the last 6 s a gale opens a lead along the pack. A bear that swims it in time still wins.
+- Plates drift south, which is down the screen, and carry a bear that's mostly on them. The edges of
+  the map stop the bear.
+- The clock starts at the first gait that's chosen. It counts ticks, so a slow terminal slows the
+  game and costs the player no time.
+- New ice is the next seed. The best time lasts only through retries, and nothing is saved.

@@ -42,3 +42,13 @@ test "a seed that's out of range is refused" {
   Stdin.after(1s, "q")
   expect main() == 2 and Stdout.out.is_empty()
 }
+
+test "the water opens 70 seconds after the first move" {
+  run_as_written()
+  Env.arguments = ["--seed", "1"]
+  (quit_at, has_opened) = each((74500ms, false), (75500ms, true))
+  Stdin.after(5s, "c")
+  Stdin.after(quit_at, "q")
+  expect main() == 0 and Stdout.out.contains("Ice 1.")
+  expect Stdout.out.contains("The wind has opened the water.") == has_opened
+}

@@ -97,7 +97,7 @@ test "a careful player usually gets across at the first try" {
     >= 18
 }
 
-// These are the first seeds that beat a careful player at the first try.
+// A careful player has lost on each of these at the first try.
 test "even hard ice can be crossed with practice" {
   expect play_with_practice(u32(each(0, 45, 57, 59, 61, 95))).outcome == :arrived
 }
