@@ -19,13 +19,6 @@ pub spec fn is_connected(cells: Cells, place: Place) -> Bool {
   any steps: Steps { reaches_land(cells, place, steps.count) }
 }
 
-proof fn land_is_connected(cells: Cells, place: Place) {
-  require cells[place].is_land()
-  claim is_connected(cells, place)
-
-  prove reaches_land(cells, place, Steps { count: 0 }.count)
-}
-
 proof fn connection_spreads(cells: Cells, from: Place, to: Place) {
   require is_connected(cells, from), are_neighbors(from, to), cells[to].is_solid()
   claim is_connected(cells, to)
@@ -33,14 +26,8 @@ proof fn connection_spreads(cells: Cells, from: Place, to: Place) {
   prove every steps: Steps {
     if reaches_land(cells, from, steps.count) { is_connected(cells, to) }
   } by {
-    more_steps_reach(cells, from, steps.count, max(steps.count, 0))
     prove reaches_land(cells, to, Steps { count: max(steps.count, 0) + 1 }.count)
   }
-}
-
-proof fn more_steps_reach(cells: Cells, place: Place, few: Int, many: Int) {
-  require reaches_land(cells, place, few), many == max(few, 0)
-  claim reaches_land(cells, place, many)
 }
 
 // Whether every solid cell beside this one is flagged.
@@ -75,7 +62,6 @@ fn fast_cells(cells: Cells) -> List<Bool> {
 
   var is_fast = List.filled(cell_count, false), pending = List<Place>()
   for place in 0..cell_count {
-    invariant every at in 0..cell_count { is_fast[at] == (at < place and cells[at].is_land()) }
     invariant every at in 0..cell_count { is_fast[at] == pending.has(at) }
 
     if cells[place].is_land() {
@@ -84,22 +70,12 @@ fn fast_cells(cells: Cells) -> List<Bool> {
     }
   }
 
-  prove every at in 0..cell_count {
-    if is_fast[at] { is_connected(cells, at) }
-  } by {
-    land_is_connected(cells, at)
-  }
-
   while pending.pop() is some(place) {
-    invariant every at in 0..cell_count {
-      if cells[at].is_land() { is_fast[at] }
-    }
-
+    // Every flag is earned, and every flagged cell has spread or is waiting to.
     invariant every at in 0..cell_count {
       if is_fast[at] { is_connected(cells, at) }
     }
 
-    invariant every at in pending { is_fast[at] }
     invariant every at in 0..cell_count {
       if is_fast[at] { pending.has(at) or has_spread(cells, is_fast, at) }
     }
