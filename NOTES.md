@@ -35,3 +35,5 @@ SPEC.md is a short brief. These are the readings that were chosen.
 - The clock starts at the first gait that's chosen. It counts ticks, so a slow terminal slows the
   game and costs the player no time.
 - New ice is the next seed. The best time lasts only through retries, and nothing is saved.
+- The finish draws the bear's path where it went, over the ice as it ended. Cracks in a plate that
+  has drifted have gone with the plate.
