@@ -66,6 +66,87 @@ test "a loose plate carries the bear, and fast ice doesn't" {
   expect crossing.is_adrift == (rows_carried > 0) and crossing.plunges().is_empty()
 }
 
+// The cells that aren't as they were in `before`.
+fn Crossing.changed_since(self, before: Sheet) -> List<Point> {
+  List
+    .filled_by(grid.cell_count, place => grid.point_of(place))
+    .filter(point => @sheet.at(point) != before.at(point))
+}
+
+test "the wind grows the bear's cracks, far beyond its paws" {
+  (thickness, grows) = each((120, true), (200, false))
+  var crossing = channel(300, _ => ice.new_ice(thickness))
+  fresh = crossing.sheet
+  crossing.switch_to(:run)
+  crossing.wait(200)  // There's no gust this early.
+  changed = crossing.changed_since(fresh)
+  expect changed.is_empty() != grows
+  expect changed.any(at => crossing.sheet.at(at) is :gap and (at.y - start.y).abs() > 10) == grows
+}
+
+test "from 14 s on, a gust every 3.5 s starts a crack at the edge of the ice, ahead of the bear" {
+  var crossing = channel(300, _ => ice.new_ice(60)), gusts = List<(Duration, Int)>()
+  while crossing.time() < 25s {
+    before = crossing
+    crossing.tick()
+    for y in [0, 63] {
+      for x in 10..300 {
+        at = Point { x, y }
+        if before.sheet.at(at) == ice.new_ice(60) and crossing.sheet.at(at) != ice.new_ice(60) {
+          gusts.push((before.time(), y))
+          expect 15 <= x - crossing.bear.center().x < 50
+        }
+      }
+    }
+  }
+
+  expect gusts == [(14s, 0), (17500ms, 63), (21s, 0), (24500ms, 63)]
+}
+
+test "a gust's crack runs in from the edge" {
+  var crossing = channel(300, _ => ice.new_ice(60))
+  fresh = crossing.sheet
+  crossing.wait(350)
+  expect crossing.changed_since(fresh).map(at => at.y).sorted() == List.filled_by(20, y => y)
+}
+
+test "in the last 6 s, a gale opens a lead along the pack that keeps widening" {
+  var crossing = channel(300, _ => ice.new_ice(250))
+  for (time, lead_width) in [(64s, 0), (64050ms, 1), (67s, 10), (70s, 20)] {
+    while crossing.time() < time { crossing.tick() }
+    for y in 0..grid.height {
+      for x in 250..300 {
+        expect (crossing.sheet.at(Point { x, y }) is :gap) == (x >= 300 - lead_width)
+      }
+    }
+  }
+}
+
+test "a bear that swims the gale's lead in time still wins" {
+  (pack_x, outcome) = each((114, Outcome.arrived), (122, Outcome.too_late))
+  var crossing = channel(pack_x, _ => ice.new_ice(250))
+  crossing.wait(deadline)
+  expect crossing.outcome == outcome and crossing.time() > 64s and crossing.plunges().size == 1
+}
+
+fn Crossing.cracked_ice(self) -> List<Cell> {
+  @sheet.cells.filter(cell => cell is :ice(ice) and ice.is_cracked())
+}
+
+test "a crack deepens on a drifting plate just as it does on fast ice" {
+  var fast = channel(300, _ => ice.new_ice(170))
+  var loose = channel(300, at => if 12 <= at.x < 99 and at.y < 9 { ice.new_ice(170) } else { :sea })
+  fast.wait(280)
+  loose.wait(280)
+
+  // The first gust's crack takes longer than three drifts to break this ice.
+  for _ in 0..3 {
+    fast.wait(ticks_per_drift)
+    loose.wait(ticks_per_drift)
+    expect fast.cracked_ice().size == 1 and loose.cracked_ice() == fast.cracked_ice()
+  }
+}
+
 // Finds the loose ice by a search of its own, over points and not places.
 fn loose_ice(sheet: Sheet) -> Set<Point> {
   points = List.filled_by(grid.cell_count, place => grid.point_of(place))

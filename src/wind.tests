@@ -54,6 +54,14 @@ test "cracks grow only from ice that the bear overloads" {
   expect cracks.started_by(loads, sheet).is_empty() != grows
 }
 
+test "about one in five of the cells that the bear cracks starts a crack, and only the first time" {
+  var sheet = Sheet.new(_ => ice.new_ice(120))
+  loads = List.filled_by(1000, place => Load { at: grid.point_of(place), grams: 225_000 })
+  expect 170 <= cracks.started_by(loads, sheet).size <= 230
+  sheet.press(loads)
+  expect cracks.started_by(loads, sheet).is_empty()
+}
+
 test "gusts start at each edge in turn, ahead of the bear" {
   sheet = Sheet.new(ice_bridge)
   expect gust(sheet, root, first_gust - ticks_per_gust) is none
