@@ -3,6 +3,7 @@ import ./bear { Bear, Gait }
 import ./grid { Point }
 import ./heading { Heading }
 import ./ice { Load, Sheet, total_on }
+import ./plates
 import ./pose { Pose }
 import ./wind { Wind, deadline }
 
@@ -95,8 +96,18 @@ fn load_ice(edit sheet: Sheet, bear: Bear, wind_loads: [Load]) {
   sheet.press(bear.loads(sheet) + wind_loads)
 }
 
+// Whether more than half of these cells are loose ice.
+spec fn are_mostly_loose(points: [Point], sheet: Sheet) -> Bool {
+  loose =
+    points.count(point => point.place() is some(place) and plates.is_loose(sheet.cells, place))
+  loose > points.size - loose
+}
+
 // Moves the loose plates. The bear goes too if they bear most of it, and then this returns true.
 fn drift(edit sheet: Sheet, edit bear: Bear, edit wind: Wind) -> Bool {
+  claim result == are_mostly_loose((old bear).touched(old sheet), old sheet)
+  claim if not result { identical(bear, old bear) }
+
   touched = bear.touched(sheet)
   was_loose = sheet.drift()
   wind.carry_tips(was_loose)

@@ -66,6 +66,47 @@ test "a loose plate carries the bear, and fast ice doesn't" {
   expect crossing.is_adrift == (rows_carried > 0) and crossing.plunges().is_empty()
 }
 
+// Cuts the ice along the row `gap_y`, so that what's south of it is a loose plate.
+fn cut_along(gap_y: Int, hole: Point? = none) -> Sheet {
+  channel(300, at => {
+    is_cut = at.y == gap_y or (at.y > gap_y and at.x is 10 | 299) or at == hole
+    if is_cut { :gap } else { ice.new_ice(250) }
+  }).sheet
+}
+
+test "a plate carries a bear only if more than half of what it touches is on the plate" {
+  // A hole takes away the tip of one hind limb.
+  (gap_y, hole_y, on_plate, off_plate) = each(
+    (23, 24, 1, 24),
+    (21, 0, 8, 17),
+    (20, 24, 12, 13),
+    (20, 0, 13, 13),
+    (20, 16, 13, 12),
+    (17, 16, 24, 1),
+  )
+
+  hole = Point { x: 46, y: hole_y }
+  var crossing = Crossing.new(cut_along(gap_y, hole), Point { x: 50, y: 20 })
+  touched = crossing.bear.touched(crossing.sheet)
+  expect touched.count(at => at.y > gap_y) == on_plate and touched.size == on_plate + off_plate
+  crossing.tick()
+  expect crossing.is_adrift == (on_plate > off_plate)
+  expect crossing.bear.center() == Point { x: 50, y: if on_plate > off_plate { 21 } else { 20 } }
+}
+
+test "a plate carries a runner's two paws with it, but not a runner that has one paw on it" {
+  (gap_y, rows_carried) = each((15, 1), (20, 0))
+  var crossing = Crossing.new(cut_along(gap_y), Point { x: 50, y: 20 })
+  crossing.switch_to(:run)
+  paws = crossing.bear.touched(crossing.sheet)
+  crossing.tick()
+  expect crossing.bear.center().y == 20 + rows_carried
+  expect crossing.is_adrift == (rows_carried > 0)
+  if rows_carried > 0 {
+    expect crossing.bear.touched(crossing.sheet) == paws.map(paw => Point { ..paw, y: paw.y + 1 })
+  }
+}
+
 // The cells that aren't as they were in `before`.
 fn Crossing.changed_since(self, before: Sheet) -> List<Point> {
   List
