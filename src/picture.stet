@@ -3,17 +3,18 @@ import colors { ColorSupport }
 import extra/tui { Color, Frame, Run, Style }
 
 // A terminal with few colors or none shows `glyph` in the `basic` color. Then there's one glyph for
-// two pixels, and the paint that's lower in this table wins.
+// two pixels, and the paint that's lower in this table wins. So the ground goes from the safest to
+// the least safe, and a character never promises more than either of its cells will bear.
 pub table Paint | rgb: (u8, u8, u8) | glyph: Str | basic: Color {
+  pack          | (244, 244, 255)   | "^"        | :white
+  shore         | (112, 104, 98)    | "#"        | :green
   thick         | (226, 238, 246)   | "█"        | :white
   firm          | (160, 204, 220)   | "▓"        | :white
   thin          | (84, 146, 176)    | "▒"        | :cyan
   frail         | (76, 89, 104)     | "░"        | :cyan
   skim          | (44, 48, 56)      | "."        | :cyan
-  shore         | (112, 104, 98)    | "#"        | :green
-  pack          | (244, 244, 255)   | "^"        | :white
-  sea           | (4, 20, 72)       | "~"        | :blue
   crack         | (122, 96, 150)    | "x"        | :magenta
+  sea           | (4, 20, 72)       | "~"        | :blue
   gap           | (2, 16, 64)       | " "        | :blue
   foam          | (190, 225, 255)   | "*"        | :white
   wet           | (160, 160, 136)   | "o"        | :yellow

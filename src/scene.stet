@@ -10,6 +10,7 @@ import ./ice { Cell, Ice, full_strength }
 import ./motion
 import ./picture { Paint, Pixel }
 import ./pose { Part }
+import ./weight { bear_weight }
 
 pub table paint_of(grade: Grade) -> Paint {
   :thick => :thick
@@ -34,6 +35,19 @@ fn ice_pixel(ice: Ice) -> Pixel {
 fn grain(x: Int, y: Int) -> Int { Point { x, y }.scatter(100) }
 
 pub fn cell_pixel(cell: Cell, at: Point, ticks: Int) -> Pixel {
+  // Water is painted as water and land as land, and nothing else is.
+  claim (result.paint is :gap | :sea) == not cell.is_solid()
+  claim (result.paint is :shore | :pack) == cell.is_land()
+
+  // Cracked ice makes no promise. Whole ice is painted for the hardest gait that it bears unharmed.
+  claim (result.paint is :crack) == (cell is :ice(ice) and ice.is_cracked())
+  claim if cell is :ice(ice) and ice.strength == full_strength(ice.thickness) {
+    (result.paint is :thick) == cell.can_bear(bear_weight / 2)
+      and (result.paint is :thick | :firm | :thin) == cell.can_bear(bear_weight / 15)
+      and (result.paint is :thick | :firm | :thin | :frail) == cell.can_bear(bear_weight / 30)
+      and (result.paint is :skim) == not cell.can_bear(bear_weight / 30)
+  }
+
   match cell {
     :ice(ice) => ice_pixel(ice)
     :gap => Pixel { paint: :gap }

@@ -1,4 +1,6 @@
+import ./bear { Gait }
 import ./ice { Sheet }
+import ./screens { look_of, true_look }
 
 const origin = Point { x: 0, y: 0 }
 
@@ -28,4 +30,98 @@ test "the bear is in view wherever it is" {
   spine = Pixel { paint: :fur, light: 108 }.color()
   expect frame.runs()
     .any(row => row.any(run => run.style.color == spine or run.style.background == spine))
+}
+
+fn cracked(thickness: ice.Thickness, percent: Int) -> Cell {
+  :ice(Ice { thickness, strength: full_strength(thickness) * percent / 100 })
+}
+
+// From the safest to the least safe.
+const samples: List<Cell> = [
+  :pack,
+  :shore,
+  ice.new_ice(200),
+  ice.new_ice(120),
+  ice.new_ice(70),
+  ice.new_ice(45),
+  ice.new_ice(20),
+  cracked(120, 50),
+  :sea,
+  :gap,
+]
+
+test "every cell is drawn in its true color, and in its true place around the bear" {
+  patchwork = Sheet.new(at => samples[at.scatter(samples.size)])
+  crossing = Crossing.new(patchwork, Point { x: each(0, 160, 310), y: each(0, 31, 63) })
+  var frame = Frame.new(each((30, 8), (80, 21), (170, 45), (340, 33)))
+  draw(edit frame, :true_color, crossing)
+  screens.check_scene(screens.pixels(frame.runs()), crossing)
+}
+
+type Fate = no_mark | cracks | falls_in
+
+// What comes of running off the shore onto this ice, and going on for 4 s in this gait.
+fn fate_on(cell: Cell, gait: Gait) -> Fate {
+  var sheet = Sheet.new(at => if at.x < 30 { :shore } else { cell })
+  var bear = Bear.new(Point { x: if gait is :sprawl { 40 } else { 10 }, y: 32 })
+  for _ in 0..110 {
+    bear.switch_to(if bear.center().x < 24 { :run } else { gait }, sheet)
+    bear.advance(sheet)
+    sheet.press(bear.loads(sheet))
+    if bear.is_in_water() { return :falls_in }
+  }
+
+  if sheet.cells.all(after => after is :shore or after == cell) { :no_mark } else { :cracks }
+}
+
+test "ice of each color bears what README.md says it does" {
+  cell = ice.new_ice(each(1..=250))
+  match look_of(cell_pixel(cell, origin, 0).color()) {
+    :white => expect fate_on(cell, :run) is :no_mark
+    :pale_blue => expect fate_on(cell, :run) is :cracks
+    :blue => expect fate_on(cell, :slide) is :no_mark and fate_on(cell, :run) is not :no_mark
+    :gray => expect fate_on(cell, :sprawl) is :no_mark and fate_on(cell, :slide) is not :no_mark
+    :nearly_black => expect fate_on(cell, :sprawl) is :falls_in
+    else => panic("that's no color of whole ice")
+  }
+}
+
+// Every thickness, cracks of every depth, and enough land and water to show all of their textures.
+fn all_kinds_of_cell() -> List<Cell> {
+  List.filled_by(250, index => ice.new_ice(index + 1))
+    + List.filled_by(100, percent => cracked(200, percent))
+    + List.filled_by(800, index => [Cell.shore, :pack, :sea, :gap][index % 4])
+}
+
+test "no shade or texture takes a cell out of its true color" {
+  for x, cell in all_kinds_of_cell() {
+    expect look_of(cell_pixel(cell, Point { x, y: 0 }, x).color()) == true_look(cell)
+  }
+}
+
+test "a 256-color terminal shows no two kinds of ice, or ice and water, in the same color" {
+  cells = all_kinds_of_cell().filter(cell => not cell.is_land())
+  var frame = Frame.new((cells.size, 1))
+  picture.fill(edit frame, :ansi256, (x, _) => cell_pixel(cells[x], Point { x, y: 0 }, 0))
+  var display = tui.Display.new(tui.Modes { palette: :ansi256 })
+  var terminal = tui.Pane.new(cells.size, 1, 0)
+  _ = terminal.push(display.draw(frame))
+
+  var meanings = Map<tui.Color, screens.Look>()
+  shown = screens.pixels(terminal.frame(0).runs())[0]
+  for x, cell in cells {
+    expect shown[x] is :numbered(_)
+    expect meanings.get_or_insert(shown[x], true_look(cell)) == true_look(cell)
+  }
+}
+
+test "with few colors, a character shows the less safe of its two cells" {
+  glyphs = ["^", "#", "█", "▓", "▒", "░", ".", "x", "~", ""]
+  (upper, lower) = (each(0..10), each(0..10))
+  var frame = Frame.new((1, 1))
+  picture.fill(edit frame, :no_color, (_, y) => {
+    cell_pixel(samples[if y == 0 { upper } else { lower }], origin, 0)
+  })
+
+  expect frame.text().trim() == glyphs[max(upper, lower)]
 }

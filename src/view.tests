@@ -1,5 +1,6 @@
 // A Session runs the view with no terminal.
 import extra/tui { Frame }
+import ./screens { Look }
 
 const up = "\x1b[A"
 const right = "\x1b[C"
@@ -75,6 +76,48 @@ test "the player is warned of a swim and of the gale" {
   expect player.play("").contains("swims 1") and player.play("").contains("Swim to ice")
   while player.app.crossing.time() < 64s { player.app.tick() }
   expect player.play("").contains("Gale!") and player.play("").contains(" 6 s left")
+}
+
+test "the screen shows the ice as it is, while the bear cracks it and plates drift" {
+  var player = Player()
+  _ = player.play(" ")
+  while player.app.phase is :playing {
+    bear = player.app.crossing.bear
+
+    // A splash hides some of the ice.
+    if bear.stance is not :floundering(_) {
+      screens.check_scene(screens.pixels(player.look().runs()[1..22]), player.app.crossing)
+    }
+
+    player.app.act(:switch_to(:run))
+    for _ in 0..37 { player.app.tick() }
+  }
+}
+
+test "the legend gives each color its own advice" {
+  var player = Player()
+  runs = player.look().runs()[22]
+  var entries = List<(Look, Text)>()
+  for at, run in runs {
+    if run.text == "██" {
+      entries.push((screens.look_of(run.style.color), runs[at + 1].text.trim()))
+    }
+  }
+
+  expect entries == [
+    (:white, "run"),
+    (:pale_blue, "run, cracks"),
+    (:blue, "slide"),
+    (:gray, "sprawl"),
+    (:nearly_black, "swim"),
+  ]
+}
+
+test "with few colors, the legend gives each glyph its own advice" {
+  var app = App.new(1), session = ui.Session.new((80, 24))
+  frame =
+    session.render((edit provider) => with ui.View = edit provider { show(edit app, :ansi16) })
+  expect frame.text().lines()[22] == " ██ run  ▓▓ run, cracks  ▒▒ slide  ░░ sprawl  .. swim"
 }
 
 test "r starts the same ice again, and n starts other ice" {

@@ -1,0 +1,112 @@
+// Reads a frame back as a player sees it. The colors are named as README.md names them, and nothing
+// here comes from the paints or the grades, so a slip in those can't also be in what's expected.
+import extra/tui { Color, Run }
+import ./crossing { Crossing }
+import ./grid { Point }
+import ./ice { Cell }
+
+pub type Look =
+  | white
+  | pale_blue
+  | blue
+  | gray
+  | nearly_black
+  | purple
+  | navy
+  | brown
+  | black
+  | other
+
+pub fn look_of(color: Color) -> Look {
+  :rgb(r, g, b) = color else return :other
+  (red, green, blue) = (Int(r), Int(g), Int(b))
+  if red + green + blue == 0 { return :black }
+  if min(red, min(green, blue)) > 205 { return :white }
+  if red >= green > blue { return :brown }
+  if blue > red > green { return :purple }
+  if not (blue > green > red) { return :other }
+  if blue > 3 * green { return :navy }
+  if blue - red > 50 {
+    return if red > 140 { :pale_blue } else { :blue }
+  }
+
+  if blue > 80 { :gray } else { :nearly_black }
+}
+
+pub fn true_look(cell: Cell) -> Look {
+  match cell {
+    :shore => :brown
+    :pack => :white
+    :gap | :sea => :navy
+    :ice(ice) if ice.strength < 10 * ice.thickness * ice.thickness => :purple
+    :ice(ice) => match ice.strength {
+      0..15_000 => :nearly_black
+      15_000..30_000 => :gray
+      30_000..81_000 => :blue
+      81_000..225_000 => :pale_blue
+      else => :white
+    }
+  }
+}
+
+// Returns two rows of pixels for each row of characters. Text has no color there.
+pub fn pixels(rows: [List<Run>]) -> List<List<Color>> {
+  var all = List<List<Color>>()
+  for row in rows {
+    var upper = List<Color>(), lower = List<Color>()
+    for run in row {
+      for letter in run.text.chars {
+        upper.push(if letter == '▀' { run.style.color } else { :usual })
+        lower.push(if letter == '▀' { run.style.background } else { :usual })
+      }
+    }
+
+    all.extend([upper, lower])
+  }
+
+  all
+}
+
+// Returns the pixels that have this color, row by row.
+pub fn find_all(picture: [List<Color>], color: Color) -> List<Point> {
+  var found = List<Point>()
+  for y, row in picture {
+    for x, pixel in row {
+      if pixel == color { found.push(Point { x, y }) }
+    }
+  }
+
+  found
+}
+
+// Finds the bear by its black nose, and checks each pixel against the cell that's so far from that.
+pub fn check_scene(picture: [List<Color>], crossing: Crossing) {
+  bear = crossing.bear
+  marks = bear.pose().marks(bear.heading)
+  var body = Set.of(marks.map(mark => bear.center().plus(mark.at)) + bear.touched(crossing.sheet))
+  if bear.stance is :running(stride) { body.extend(stride.paws) }
+  nose = marks.first_where(mark => mark.part is :nose) else panic("the bear has a nose")
+  nose_pixels = find_all(picture, :rgb(0, 0, 0))
+  zoom = nose_pixels.size.isqrt()
+  expect zoom >= 1
+
+  for y, row in picture {
+    for x, color in row {
+      at = bear.center().plus(nose.at).plus(Point {
+        x: (x - nose_pixels[0].x).floor_div(zoom),
+        y: (y - nose_pixels[0].y).floor_div(zoom),
+      })
+
+      is_outline = [(1, 0), (-1, 0), (0, 1), (0, -1)].any(step => body.has(at.plus(Point {
+        x: step.0,
+        y: step.1,
+      })))
+
+      if body.has(at) {
+        expect look_of(color) is :brown | :black
+      } else if not is_outline and color is not :usual {
+        expect look_of(color) == true_look(crossing.sheet.at(at))
+      }
+    }
+  }
+}
