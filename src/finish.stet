@@ -107,12 +107,17 @@ fn draw_overview(
       y: y * scale + index / scale,
     })
 
-    square_pixel(square, crossing, trail)
+    square_pixel(square, palette, crossing, trail)
   })
 }
 
-// The trail and the cracks are only a cell wide, so they come before whatever fills the square.
-fn square_pixel(square: [Point], crossing: Crossing, trail: Map<Point, Pixel>) -> Pixel {
+// The trail and the breaks are only a cell wide, so they come before whatever fills the square.
+fn square_pixel(
+  square: [Point],
+  palette: ColorSupport,
+  crossing: Crossing,
+  trail: Map<Point, Pixel>,
+) -> Pixel {
   on_trail = square.filter_map(at => trail.get(at))
   if on_trail.any(pixel => pixel.paint is :swam) { return Pixel { paint: :swam } }
   if on_trail.last() is some(pixel) { return pixel }
@@ -120,5 +125,12 @@ fn square_pixel(square: [Point], crossing: Crossing, trail: Map<Point, Pixel>) -
   middle = square[square.size / 2]
   ground = scene.cell_pixel(crossing.sheet.at(middle), middle, 0)
   is_broken = ground.paint is not :sea | :gap and square.any(at => crossing.sheet.at(at) is :gap)
-  if is_broken { Pixel { ..ground, light: 55 } } else { ground }
+  if not is_broken { return ground }
+
+  // A glyph can't be darkened, so there the break takes the whole square.
+  if picture.has_many_colors(palette) {
+    Pixel { ..ground, light: 55 }
+  } else {
+    Pixel { paint: :gap }
+  }
 }

@@ -1,11 +1,19 @@
+import ./bear { Gait }
 import ./ice { Cell, Sheet }
 import ./players
+import ./screens { Look, look_of, true_look }
 
-fn finish_frame(crossing: Crossing, size: (Int, Int)) -> Frame {
+fn finish_frame(
+  crossing: Crossing,
+  size: (Int, Int),
+  viewed: Size = 0,
+  best: Duration? = none,
+  palette: ColorSupport = :true_color,
+) -> Frame {
   outcome = crossing.outcome else panic("it hasn't finished")
   var session = ui.Session.new(size)
   session.render((edit provider) => with ui.View = edit provider {
-    show(crossing, outcome, 0, none, :true_color)
+    show(crossing, outcome, viewed, best, palette)
   })
 }
 
@@ -43,4 +51,129 @@ test "the finish can be drawn at any size" {
       expect finish_frame(crossing, (columns, rows)).rows == rows
     }
   }
+}
+
+// Runs east along row 30, to a pack at x = 200. `gait_at` may choose another gait for a column.
+fn cross(ground: fn(Point) -> Cell, gait_at: fn(Int) -> Gait) -> Crossing {
+  sheet = Sheet.new(at => if at.x < 200 { ground(at) } else { :pack })
+  var crossing = Crossing.new(sheet, Point { x: 0, y: 30 })
+  while crossing.outcome is none {
+    crossing.switch_to(gait_at(crossing.bear.center().x))
+    crossing.tick()
+  }
+
+  crossing
+}
+
+test "the finish counts every swim, and gives the time and the best time exactly" {
+  (leads, swims) = each((2, "2 swims"), (3, "3 swims"), (5, "5 swims"))
+  crossing =
+    cross(at => if at.x < 30 * leads and at.x % 30 >= 20 { :sea } else { :shore }, _ => :run)
+  time = (F64(crossing.trail.size) * 0.05).to_fixed(2)
+  expect finish_frame(crossing, (80, 23), best: 9050ms).text().lines()[0]
+    == " Safe on the pack!  {time} s, {swims}  (best on this ice 9.05 s)"
+}
+
+test "the trail has the color that the legend gives to what the bear did there" {
+  crossing = cross(
+    at => if 120 <= at.x < 140 { :sea } else { :shore },
+    x => match x {
+      40..60 => :slide
+      60..80 => :sprawl
+      else => :run
+    },
+  )
+
+  (x, look, word) = each(
+    (20, Look.orange, "ran"),
+    (50, Look.green, "slid"),
+    (70, Look.yellow, "sprawled"),
+    (130, Look.red, "swam"),
+  )
+
+  rows = finish_frame(crossing, (80, 23)).runs()
+  expect look_of(screens.pixels(rows[1..9])[30 / 4][x / 4]) == look
+  expect screens.legend_entries(rows[22]).has((look, word))
+  expect screens.legend_entries(rows[22])[4..] == [(:purple, "cracked"), (:navy, "broken")]
+}
+
+table look_of_pose(pose: Pose) -> Look {
+  :upright => :orange
+  :belly   => :green
+  :spread  => :yellow
+  :afloat  => :red
+}
+
+// The last gait in each cell of the path, under a red cross for each fall.
+fn trail_looks(crossing: Crossing) -> Map<Point, Look> {
+  var looks = Map.of(crossing.trail, footprint => (footprint.at, look_of_pose(footprint.pose)))
+  for tick, footprint in crossing.trail {
+    if footprint.pose is :afloat and (tick == 0 or crossing.trail[tick - 1].pose is not :afloat) {
+      for step in block(Point { x: -2, y: -2 }, 5) {
+        if step.x.abs() == step.y.abs() { looks[footprint.at.plus(step)] = :red }
+      }
+    }
+  }
+
+  looks
+}
+
+fn block(corner: Point, side: Int) -> List<Point> {
+  List.filled_by(side * side, n => Point { x: corner.x + n / side, y: corner.y + n % side })
+}
+
+test "the close-up shows the true trail over the true ice, wherever the player looks" {
+  crossing = players.play(1, each(players.Style.only_runs, players.Style.careful(32)))
+  trail = trail_looks(crossing)
+  for viewed in 0..crossing.trail.size by 97 {
+    focus = crossing.trail[viewed].at
+    frame = finish_frame(crossing, (80, 23), viewed)
+    expect frame.text().lines()[9] == " ".repeat(focus.x / 4) + "▲"
+
+    corner = Point { x: (focus.x - 40).clamp(0, 240), y: (focus.y - 12).clamp(0, 40) }
+    for y, row in screens.pixels(frame.runs()[10..22]) {
+      for x, color in row {
+        at = corner.plus(Point { x, y })
+        expect look_of(color) == (trail.get(at) else true_look(crossing.sheet.at(at)))
+      }
+    }
+  }
+}
+
+test "each pixel of the whole map shows a swim, or else the path, or else the ice that's there" {
+  crossing = players.play(1, each(players.Style.only_runs, players.Style.careful(32)))
+  trail = trail_looks(crossing)
+  (size, scale, margin) = each(((80, 23), 4, 0), ((170, 45), 2, 5), ((320, 70), 1, 0))
+  whole_map = screens.pixels(finish_frame(crossing, size).runs()[1..1 + 32 / scale])
+  for y, row in whole_map {
+    for x, color in row {
+      square = block(Point { x: (x - margin) * scale, y: y * scale }, scale)
+      on_trail = square.filter_map(at => trail.get(at))
+      if on_trail.has(:red) {
+        expect look_of(color) is :red
+      } else if not on_trail.is_empty() {
+        expect on_trail.has(look_of(color))
+      } else if not square.any(at => crossing.sheet.at(at) is :gap) {
+        expect square.any(at => true_look(crossing.sheet.at(at)) == look_of(color))
+      }
+    }
+  }
+}
+
+// Thick ice, with one broken cell in the square that the whole map shows at pixel (10, 2).
+fn cross_beside_a_break(step: Point) -> Crossing {
+  broken = Point { x: 40, y: 8 }.plus(step)
+  cross(
+    at => if at == broken { :gap } else if at.y < 24 { ice.new_ice(250) } else { :shore },
+    _ => :run,
+  )
+}
+
+test "the whole map shows a break of one cell, wherever it is in its square" {
+  crossing = cross_beside_a_break(Point { x: each(0..4), y: each(0..4) })
+  whole_map = screens.pixels(finish_frame(crossing, (80, 23)).runs()[1..9])
+  expect whole_map[2][9..12].map(color => look_of(color) is :white) == [true, false, true]
+
+  glyphs = finish_frame(crossing, (80, 23), palette: :no_color).text().lines()[2]
+  expect glyphs.char_list()[9..12] == ['█', ' ', '█']
 }

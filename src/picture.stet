@@ -39,7 +39,7 @@ fn lit(channel: u8, light: Int) -> u8 { u8((Int(channel) * light / 100).clamp(0,
 
 pub fn Paint.color(self) -> Color { Pixel { paint: self }.color() }
 
-fn has_many_colors(palette: ColorSupport) -> Bool { palette is :ansi256 | :true_color }
+pub fn has_many_colors(palette: ColorSupport) -> Bool { palette is :ansi256 | :true_color }
 
 // A sample of the paint, for a legend.
 pub fn Paint.swatch(self, palette: ColorSupport) -> Run {

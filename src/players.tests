@@ -77,7 +77,7 @@ fn dangers_ahead(crossing: Crossing, heading: Heading, near: Int, far: Int) -> L
   dangers
 }
 
-fn best_heading(crossing: Crossing, lane: Int) -> Heading {
+pub fn best_heading(crossing: Crossing, lane: Int) -> Heading {
   ways: [Heading; 3] = [:east, :north_east, :south_east]
   ways.min_by(way => {
     off_lane = (crossing.bear.center().y + 8 * way.step.y - lane).abs()
@@ -85,7 +85,7 @@ fn best_heading(crossing: Crossing, lane: Int) -> Heading {
   }) else panic("there are three ways")
 }
 
-fn best_gait(crossing: Crossing) -> Gait {
+pub fn best_gait(crossing: Crossing) -> Gait {
   underfoot = dangers_ahead(crossing, crossing.bear.heading, -1, 5)
   if underfoot.count(danger => danger > 0) * 2 < underfoot.size { :run } else { :slide }
 }

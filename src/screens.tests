@@ -15,6 +15,10 @@ pub type Look =
   | navy
   | brown
   | black
+  | orange
+  | green
+  | yellow
+  | red
   | other
 
 pub fn look_of(color: Color) -> Look {
@@ -22,6 +26,11 @@ pub fn look_of(color: Color) -> Look {
   (red, green, blue) = (Int(r), Int(g), Int(b))
   if red + green + blue == 0 { return :black }
   if min(red, min(green, blue)) > 205 { return :white }
+  if green > max(red, blue) + 80 { return :green }
+  if red > blue + 150 {
+    return if green < 90 { :red } else if green < 190 { :orange } else { :yellow }
+  }
+
   if red >= green > blue { return :brown }
   if blue > red > green { return :purple }
   if not (blue > green > red) { return :other }
@@ -67,8 +76,20 @@ pub fn pixels(rows: [List<Run>]) -> List<List<Color>> {
   all
 }
 
+// Returns the color of each swatch in a legend, and the words after it.
+pub fn legend_entries(runs: [Run]) -> List<(Look, Text)> {
+  var entries = List<(Look, Text)>()
+  for at, run in runs {
+    if run.text == "██" {
+      entries.push((look_of(run.style.color), runs[at + 1].text.trim()))
+    }
+  }
+
+  entries
+}
+
 // Returns the pixels that have this color, row by row.
-pub fn find_all(picture: [List<Color>], color: Color) -> List<Point> {
+fn find_all(picture: [List<Color>], color: Color) -> List<Point> {
   var found = List<Point>()
   for y, row in picture {
     for x, pixel in row {

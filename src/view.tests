@@ -1,6 +1,7 @@
 // A Session runs the view with no terminal.
 import extra/tui { Frame }
-import ./screens { Look }
+import ./players
+import ./screens
 
 const up = "\x1b[A"
 const right = "\x1b[C"
@@ -96,15 +97,7 @@ test "the screen shows the ice as it is, while the bear cracks it and plates dri
 
 test "the legend gives each color its own advice" {
   var player = Player()
-  runs = player.look().runs()[22]
-  var entries = List<(Look, Text)>()
-  for at, run in runs {
-    if run.text == "██" {
-      entries.push((screens.look_of(run.style.color), runs[at + 1].text.trim()))
-    }
-  }
-
-  expect entries == [
+  expect screens.legend_entries(player.look().runs()[22]) == [
     (:white, "run"),
     (:pale_blue, "run, cracks"),
     (:blue, "slide"),
@@ -151,6 +144,27 @@ test "at the finish the clock has stopped, and the arrows follow the trail" {
   expect player.app.viewed == 1399
   _ = player.play("a".repeat(99))
   expect player.app.viewed == 0
+}
+
+test "a win shows its time as the best, and the marker under the map follows the arrows" {
+  var player = Player(), ticks = 0
+  _ = player.play("c")
+  while player.app.phase is :playing {
+    if ticks % 4 == 0 {
+      player.app.act(:steer(players.best_heading(player.app.crossing, 32)))
+      player.app.act(:switch_to(players.best_gait(player.app.crossing)))
+    }
+
+    player.app.tick()
+    ticks += 1
+  }
+
+  time = "{(F64(ticks) * 0.05).to_fixed(2)} s"
+  lines = player.play("").lines().map(line => "{line}")
+  expect lines[0].starts_with(" Safe on the pack!  {time},")
+  expect lines[0].ends_with("(best on this ice {time})")
+  expect lines[9] == " ".repeat(player.app.crossing.bear.center().x / 4) + "▲"
+  expect player.play("a".repeat(99)).lines()[9] == "  ▲"
 }
 
 test "no keys can stop the game from being drawn" (steps: List<(u8, u8)>) {
