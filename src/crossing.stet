@@ -32,6 +32,12 @@ pub type Crossing {
   claim if @outcome == :too_late { @trail.size == deadline }
   claim if @outcome is some(outcome) { (outcome is :arrived) == is_on_pack(@bear, @sheet) }
 
+  // Only a tick changes the ice, or anything else but the bear's heading and gait.
+  claim every method except [tick] {
+    identical(self, Crossing { ..old self, bear: @bear })
+      and identical(@bear.motion, old @bear.motion)
+  }
+
 pub fn Crossing.new(take sheet: Sheet, start: Point) -> Crossing {
   Crossing { sheet, bear: Bear.new(start), wind: Wind.new() }
 }
@@ -60,11 +66,37 @@ pub fn Crossing.switch_to(edit self, gait: Gait) {
   if @outcome is none { @bear.switch_to(gait, @sheet) }
 }
 
+// The plates drift in the first tick, and every 0.4 s from then on.
+spec fn Crossing.is_drift_due(self) -> Bool { @trail.size * tick_length.ms() % 400 == 0 }
+
+// The ice that the next tick's loads will press on.
+spec fn Crossing.ground(self) -> Sheet {
+  if @is_drift_due() { @sheet.drifted() } else { @sheet }
+}
+
 pub fn Crossing.tick(edit self) {
   claim if old @outcome is not none { identical(self, old self) }
   claim if old @outcome is none {
     @trail == old @trail + [Footprint { at: @bear.center(), pose: @bear.pose() }]
       and (@outcome == :arrived) == is_on_pack(@bear, @sheet)
+  }
+
+  // All that a tick does to a cell: any drift that's due, and then the cracking rule, under the
+  // weight of the bear where it now is and the wind as it now blows.
+  claim if old @outcome is none {
+    ground = (old self).ground()
+    loads = @bear.loads(ground) + @wind.loads(ground, old @trail.size)
+    every place in 0..grid.cell_count {
+      ice.follows_cracking_rule(
+        ground.cells[place],
+        total_on(loads, grid.point_of(place)),
+        @sheet.cells[place],
+      )
+    }
+  }
+
+  claim if old @outcome is none and (old self).is_drift_due() {
+    @is_adrift == are_mostly_loose((old @bear).touched(old @sheet), old @sheet)
   }
 
   // The bear's weight is on the ice in every tick, and only once.
@@ -105,6 +137,7 @@ spec fn are_mostly_loose(points: [Point], sheet: Sheet) -> Bool {
 
 // Moves the loose plates. The bear goes too if they bear most of it, and then this returns true.
 fn drift(edit sheet: Sheet, edit bear: Bear, edit wind: Wind) -> Bool {
+  claim sheet == (old sheet).drifted()
   claim result == are_mostly_loose((old bear).touched(old sheet), old sheet)
   claim if not result { identical(bear, old bear) }
 

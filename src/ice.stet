@@ -102,11 +102,17 @@ fn totals(loads: [Load]) -> Map<Place, Size> {
   sums
 }
 
+// The sheet as one drift would leave it.
+pub spec fn Sheet.drifted(self) -> Sheet {
+  Sheet { cells: List.filled_by(cell_count, place => plates.after_drift(@cells, place)) }
+}
+
 // Moves every loose plate one cell downwind, and flags the cells where one was.
 pub fn Sheet.drift(edit self) -> List<Bool> {
   claim result.size == cell_count
   claim every place in 0..cell_count { result[place] == plates.is_loose(old @cells, place) }
   claim every place in 0..cell_count { @cells[place] == plates.after_drift(old @cells, place) }
+  claim self == (old self).drifted()
 
   // Nothing that's connected to the shore or the pack ever moves from under the bear.
   claim every place in 0..cell_count {
