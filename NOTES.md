@@ -6,7 +6,9 @@ SPEC.md is a short brief. These are the readings that were chosen.
 - **Is the wind a load?** Yes. Cracks have to grow and the water has to open, yet ice may crack only
   under too much load. So the wind's pull is a load, under the same rule as the bear's weight.
 - **What does a drifting plate do when it meets fixed ice?** It slides under it and is gone, as
-  young ice does. If it jammed, a plate that nothing connects would not be drifting.
+  young ice does. A cell is lost as soon as its move would put it beside fast ice, the shore or the
+  pack, even if it's only passing by. If a plate jammed, one that nothing connects would not be
+  drifting, and if it touched, it would be connected again.
 - **Does ice that meets only at a corner connect?** No. Cells connect along their sides.
 
 ## Rules that must always hold

@@ -41,8 +41,9 @@ A bear that falls in flounders, swims until it finds ice that will bear it, and 
   its remaining strength. No load changes anything else, or makes ice stronger. Where the wind puts
   its loads is only tested.
 - When the ice drifts, the cells that move are exactly those with no path of unbroken ice to the
-  shore or the pack. Each moves one cell downwind unchanged, unless it goes under fast ice or off the
-  map. That a drift comes every 0.4 s, and carries the bear, is only tested.
+  shore or the pack. Each moves one cell downwind unchanged, unless it would leave the map, or
+  would come to lie beside fast ice, the shore or the pack. Then it's lost, so a plate never joins
+  on again.
 - Uncracked ice is graded as fit to run, slide or sprawl on exactly when it bears the weight spread
   over 2, 15 or 30 cells. The colors of the grades, and that pale blue ice holds a runner, are only
   tested.

@@ -119,5 +119,23 @@ pub fn Sheet.drift(edit self) -> List<Bool> {
     if plates.is_connected(old @cells, place) { @cells[place] == old @cells[place] }
   }
 
+  // Each loose cell arrives unchanged, unless it leaves the map or would lie beside what's fast.
+  claim every place in 0..cell_count {
+    if plates.is_loose(old @cells, place) and place % grid.height < grid.height - 1 {
+      if plates.is_beside_fast_ice(old @cells, place + 1) {
+        not @cells[place + 1].is_solid()
+      } else {
+        @cells[place + 1] == old @cells[place]
+      }
+    }
+  } by {
+    plates.nothing_blocks(old @cells, place)
+  }
+
+  // A plate never joins on again, so whatever is connected afterward was connected before.
+  claim every place in 0..cell_count {
+    if plates.is_connected(@cells, place) { plates.is_connected(old @cells, place) }
+  }
+
   plates.drift(edit @cells)
 }

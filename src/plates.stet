@@ -124,12 +124,13 @@ pub spec fn is_loose(cells: Cells, place: Place) -> Bool {
   cells[place] is :ice(_) and not is_connected(cells, place)
 }
 
-spec fn is_beside_fast_ice(cells: Cells, place: Place) -> Bool {
+// The shore and the pack count as fast ice.
+pub spec fn is_beside_fast_ice(cells: Cells, place: Place) -> Bool {
   any next in 0..cell_count { are_neighbors(place, next) and is_connected(cells, next) }
 }
 
-// What a cell holds once the plates have drifted one cell to the south. Ice that would meet fast
-// ice slides under it, so that a plate never jams or joins on again.
+// What a cell holds once the plates have drifted one cell to the south. Ice that would come to lie
+// beside fast ice slides under it and is lost, so that a plate never jams or joins on again.
 pub spec fn after_drift(cells: Cells, place: Place) -> Cell {
   if is_connected(cells, place) { return cells[place] }
   if place % height > 0 and is_loose(cells, place - 1) and not is_beside_fast_ice(cells, place) {
@@ -139,11 +140,42 @@ pub spec fn after_drift(cells: Cells, place: Place) -> Cell {
   if cells[place] is :ice(_) { :sea } else { cells[place] }
 }
 
+// The cell south of a loose one isn't fast, or it would hold that one.
+pub proof fn nothing_blocks(cells: Cells, place: Place) {
+  claim if is_loose(cells, place) and place % height < height - 1 {
+    not is_connected(cells, place + 1) and not cells[place + 1].is_land()
+  }
+
+  if is_loose(cells, place) and place % height < height - 1 {
+    if cells[place + 1].is_land() {
+      prove reaches_land(cells, place + 1, Steps { count: 0 }.count)
+    }
+
+    if is_connected(cells, place + 1) { connection_spreads(cells, place + 1, place) }
+  }
+}
+
+proof fn drift_makes_no_path(before: Cells, after: Cells, steps: Int) {
+  require every place in 0..cell_count { after[place] == after_drift(before, place) }
+  claim every place in 0..cell_count {
+    if reaches_land(after, place, steps) { is_connected(before, place) }
+  }
+
+  prove every place in 0..cell_count {
+    if before[place].is_land() { reaches_land(before, place, Steps { count: 0 }.count) }
+  }
+
+  if steps > 0 { drift_makes_no_path(before, after, steps - 1) }
+}
+
 // Moves every loose plate one cell to the south, and flags the cells where one was.
 pub fn drift(edit cells: Cells) -> List<Bool> {
   claim result.size == cell_count
   claim every place in 0..cell_count { result[place] == is_loose(old cells, place) }
   claim every place in 0..cell_count { cells[place] == after_drift(old cells, place) }
+  claim every place in 0..cell_count {
+    if is_connected(cells, place) { is_connected(old cells, place) }
+  }
 
   is_fast = fast_cells(cells)
   was_loose = List.filled_by(cell_count, place => cells[place].is_solid() and not is_fast[place])
@@ -157,6 +189,14 @@ pub fn drift(edit cells: Cells) -> List<Bool> {
       cells[place]
     }
   })
+
+  prove every steps: Steps {
+    every at in 0..cell_count {
+      if reaches_land(cells, at, steps.count) { is_connected(old cells, at) }
+    }
+  } by {
+    drift_makes_no_path(old cells, cells, steps.count)
+  }
 
   was_loose
 }

@@ -47,6 +47,11 @@ test "a plate slides under fast ice, and doesn't join it" {
   expect drifted(["S.#.", "S.#.", "S...", "S###"]) == ["S...", "S.#.", "S...", "S###"]
 }
 
+test "a cell that would only come to lie beside fast ice or land is lost too" {
+  expect drifted(["S..##", "S##..", "S...."]) == ["S....", "S##.#", "S...."]
+  expect drifted(["##..", "..PP", "...."]) == ["....", "#.PP", "...."]
+}
+
 test "a plate drifts off the map, and doesn't come back at the top" {
   var sheet = Sheet.new(point => if point.y == height - 1 { ice.new_ice(100) } else { :sea })
   expect sheet.drift().count(was_loose => was_loose) == grid.width
