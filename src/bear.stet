@@ -86,6 +86,9 @@ pub fn Bear.carry(edit self, step: Point) {
 
 // Moves on by one tick.
 pub fn Bear.advance(edit self, sheet: Sheet) {
+  // No bear stands on water.
+  claim @is_in_water() or @has_footing(sheet)
+
   @motion.advance(@pace(sheet), @heading)
   match @stance {
     :running(stride) if stride.ticks + 1 < stride_ticks => {
@@ -164,9 +167,37 @@ fn solid_among(points: [Point], sheet: Sheet) -> List<Point> {
   points.filter(point => sheet.at(point).is_solid())
 }
 
+// The cells under the bear's planted paws, or under its body if it isn't running.
+spec fn Bear.contacts(self) -> [Point] {
+  if @stance is :running(stride) {
+    [stride.paws[0], stride.paws[1]]
+  } else {
+    @pose().underside(@heading, @center())
+  }
+}
+
+pub spec fn Bear.has_footing(self, sheet: Sheet) -> Bool {
+  any point in @contacts() { sheet.at(point).is_solid() }
+}
+
 // The cells that the bear touches. With no footing, those are the ones that it floats in, so a
 // swimmer breaks a channel through ice that's too thin to climb onto.
 pub fn Bear.touched(self, sheet: Sheet) -> List<Point> {
+  claim if @has_footing(sheet) and not @is_in_water() {
+    every point: Point {
+      result.has(point) == (@contacts().has(point) and sheet.at(point).is_solid())
+    }
+  }
+
+  claim if @stance is :swimming { result == @contacts() }
+  claim if @stance is :floundering(_) {
+    every point in result { @contacts().has(point) }
+  }
+
+  claim if @stance is not :running(_) {
+    every point in result { grid.are_within(point, @center(), 5) }
+  }
+
   footing = @footing(sheet)
   if footing.is_empty() { Pose.afloat.underside(@heading, @center()) } else { footing }
 }

@@ -95,6 +95,12 @@ pub fn Crossing.tick(edit self) {
     }
   }
 
+  // Unless the bear is in the water, none of its weight is let off on water.
+  claim if old @outcome is none and not @bear.is_in_water() {
+    ground = (old self).ground()
+    every load in @bear.loads(ground) { ground.at(load.at).is_solid() }
+  }
+
   claim if old @outcome is none and (old self).is_drift_due() {
     @is_adrift == are_mostly_loose((old @bear).touched(old @sheet), old @sheet)
   }

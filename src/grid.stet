@@ -23,6 +23,11 @@ pub fn Point.place(self) -> Place? {
 
 pub fn Point.plus(self, step: Point) -> Point { Point { x: @x + step.x, y: @y + step.y } }
 
+// Whether two cells are at most this many columns, and this many rows, apart.
+pub spec fn are_within(a: Point, b: Point, reach: Int) -> Bool {
+  (a.x - b.x).abs() <= reach and (a.y - b.y).abs() <= reach
+}
+
 // Whether two cells share a side.
 pub spec fn are_neighbors(a: Int, b: Int) -> Bool {
   (a / height - b / height).abs() + (a % height - b % height).abs() == 1

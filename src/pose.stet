@@ -9,7 +9,7 @@ pub type Pose = upright | belly | spread | afloat
 pub type Part = contact | submerged | fur | ear | nose
 
 // `at` is measured from the bear's center.
-pub data Mark { at: Point, part: Part }
+pub data Mark { at: Point, part: Part } where at.x.abs() <= radius and at.y.abs() <= radius
 
 const radius = 5
 
@@ -107,6 +107,8 @@ pub fn Pose.marks(self, heading: Heading) -> [Mark] { shapes[Int(self)][Int(head
 
 // The cells that the bear lies on in this pose, if its center is at `center`.
 pub fn Pose.underside(self, heading: Heading, center: Point) -> List<Point> {
+  claim every point in result { grid.are_within(point, center, 5) }
+
   @marks(heading)
     .filter(mark => mark.part is :contact | :submerged)
     .map(mark => center.plus(mark.at))
