@@ -1,8 +1,10 @@
 // The bear: how it moves, and where its weight goes.
+part proofs/paws
+
 import ./grid { Point }
 import ./heading { Heading }
 import ./ice { Load, Sheet }
-import ./motion { Motion, Pace }
+import ./motion { Motion, Pace, Vector }
 import ./pose { Pose }
 import ./weight { bear_weight }
 
@@ -40,8 +42,29 @@ pub type Bear {
   pub readonly heading: Heading = :east,
   pub readonly stance: Stance = :sprawling,
 }
+  claim @motion.is_in_bounds()
 
-pub fn Bear.new(at: Point) -> Bear { Bear { motion: Motion.resting_at(at) } }
+pub fn Bear.new(at: Point) -> Bear {
+  require at.place() is not none
+
+  Bear { motion: Motion.resting_at(at) }
+}
+
+// A paw is planted within 5.4 cells of the bear, which then moves less than 0.63 in each tick. A
+// plate may take a paw off the map, where it touches nothing. `slack` allows for the rounding in
+// that move.
+pub spec fn Bear.keeps_paws_near(self, slack: F64) -> Bool {
+  :running(stride) = @stance else return true
+  reach = 5.4 + 0.63 * F64(stride.ticks) + slack
+  stride.ticks < stride_ticks
+    and is_in_reach(stride.paws[0], @motion.position, reach)
+    and is_in_reach(stride.paws[1], @motion.position, reach)
+}
+
+spec fn is_in_reach(paw: Point, position: Vector, reach: F64) -> Bool {
+  paw.y >= grid.height
+    or (paw.place() is not none and motion.are_near(motion.position_of(paw), position, reach))
+}
 
 pub fn Bear.center(self) -> Point { motion.nearest_cell(@motion.position) }
 
@@ -61,6 +84,7 @@ pub fn Bear.turn_toward(edit self, goal: Heading) { @heading = @heading.toward(g
 // A bear in the water has no choice of gait.
 pub fn Bear.switch_to(edit self, gait: Gait, sheet: Sheet) {
   claim @is_in_water() == (old self).is_in_water()
+  claim if (old self).keeps_paws_near(0.0) { @keeps_paws_near(0.0) }
 
   if @is_in_water() { return }
   if @stance is :running(stride) and stride.next_gait is not none {
@@ -75,8 +99,11 @@ pub fn Bear.switch_to(edit self, gait: Gait, sheet: Sheet) {
   }
 }
 
-// Moves the bear, and any planted paws, along with the plate that it's on.
-pub fn Bear.carry(edit self, step: Point) {
+// Moves the bear, and any planted paws, one cell downwind with the plate that it's on.
+pub fn Bear.carry(edit self) {
+  claim if (old self).keeps_paws_near(0.0) { @keeps_paws_near(0.001) }
+
+  step = Heading.south.step
   @motion.shift(motion.position_of(step))
   if @stance is :running(stride) {
     @stance =
@@ -88,6 +115,8 @@ pub fn Bear.carry(edit self, step: Point) {
 pub fn Bear.advance(edit self, sheet: Sheet) {
   // No bear stands on water.
   claim @is_in_water() or @has_footing(sheet)
+  claim if (old self).keeps_paws_near(0.0) { @keeps_paws_near(0.0) }
+  claim if (old self).keeps_paws_near(0.001) { @keeps_paws_near(0.0) }
 
   @motion.advance(@pace(sheet), @heading)
   match @stance {
@@ -138,16 +167,25 @@ fn Bear.pace(self, sheet: Sheet) -> Pace {
 }
 
 fn Bear.start_stride(edit self, leads_left: Bool, next_gait: Gait?, sheet: Sheet) {
+  claim @keeps_paws_near(0.0)
+
   ahead = motion.direction(@heading.angle())
-  aside = ahead.perpendicular() * if leads_left { -2.0 } else { 2.0 }
-  fore = motion.nearest_cell(@motion.position + ahead * 3.0 + aside)
-  hind = motion.nearest_cell(@motion.position - ahead * 1.5 - aside)
-  paws = [foothold(fore, sheet), foothold(hind, sheet)]
+  side = if leads_left { -2.0 } else { 2.0 }
+  aside = ahead.perpendicular() * side
+  fore = @motion.position + ahead * 3.0 + aside
+  hind = @motion.position - ahead * 1.5 - aside
+  proof aims_are_near(@motion.position, ahead, side)
+  paws = [foothold(motion.nearest_cell(fore), sheet), foothold(motion.nearest_cell(hind), sheet)]
+  proof lands_in_reach(paws[0], fore, @motion.position)
+  proof lands_in_reach(paws[1], hind, @motion.position)
   @stance = :running(Stride { paws, ticks: 0, leads_left, next_gait })
 }
 
 // A paw that would land in a narrow crack lands beside it.
 fn foothold(aim: Point, sheet: Sheet) -> Point {
+  claim grid.are_within(result, aim, 1)
+  claim if aim.place() is not none { result.place() is not none }
+
   if sheet.at(aim).is_solid() { return aim }
   Heading.all.map(way => aim.plus(way.step)).first_where(near => sheet.at(near).is_solid()) else aim
 }
@@ -198,6 +236,11 @@ pub fn Bear.touched(self, sheet: Sheet) -> List<Point> {
     every point in result { grid.are_within(point, @center(), 5) }
   }
 
+  claim if @keeps_paws_near(0.0) {
+    every point in result { grid.are_within(point, @center(), 8) }
+  }
+
+  proof paws_are_near(self)
   footing = @footing(sheet)
   if footing.is_empty() { Pose.afloat.underside(@heading, @center()) } else { footing }
 }

@@ -31,6 +31,7 @@ pub type Crossing {
   claim if @outcome is none { @trail.size < deadline }
   claim if @outcome == :too_late { @trail.size == deadline }
   claim if @outcome is some(outcome) { (outcome is :arrived) == is_on_pack(@bear, @sheet) }
+  claim @bear.keeps_paws_near(0.0)
 
   // Only a tick changes the ice, or anything else but the bear's heading and gait.
   claim every method except [tick] {
@@ -95,6 +96,11 @@ pub fn Crossing.tick(edit self) {
     }
   }
 
+  // The weight goes nowhere but under the bear, which is 11 cells long.
+  claim if old @outcome is none {
+    every load in @bear.loads((old self).ground()) { grid.are_within(load.at, @bear.center(), 8) }
+  }
+
   // Unless the bear is in the water, none of its weight is let off on water.
   claim if old @outcome is none and not @bear.is_in_water() {
     ground = (old self).ground()
@@ -146,12 +152,13 @@ fn drift(edit sheet: Sheet, edit bear: Bear, edit wind: Wind) -> Bool {
   claim sheet == (old sheet).drifted()
   claim result == are_mostly_loose((old bear).touched(old sheet), old sheet)
   claim if not result { identical(bear, old bear) }
+  claim if (old bear).keeps_paws_near(0.0) { bear.keeps_paws_near(0.001) }
 
   touched = bear.touched(sheet)
   was_loose = sheet.drift()
   wind.carry_tips(was_loose)
   on_loose_ice = touched.count(point => point.place() is some(place) and was_loose[place])
   is_carried = on_loose_ice * 2 > touched.size
-  if is_carried { bear.carry(Heading.south.step) }
+  if is_carried { bear.carry() }
   is_carried
 }
