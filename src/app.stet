@@ -20,12 +20,22 @@ pub type App {
   // The footprint that the player is looking at, after the finish.
   pub readonly viewed: Size = 0,
 }
+  claim (@phase is :finished) == (@crossing.outcome is not none)
+  claim if @phase is :ready { @crossing.trail.is_empty() }
+  claim if @phase is :finished { @viewed < @crossing.trail.size }
 
 pub fn App.new(seed: Seed) -> App {
   App { seed, crossing: Crossing.new(terrain.generate(seed), terrain.start) }
 }
 
 pub fn App.act(edit self, action: Action) {
+  // No key changes the ice or the clock, except by starting afresh.
+  claim if action is :retry | :next_ice {
+    @phase is :ready
+  } else {
+    @crossing.sheet == old @crossing.sheet and @crossing.trail == old @crossing.trail
+  }
+
   match action {
     :steer(goal) => match @phase {
       :ready | :paused => {}
@@ -50,6 +60,12 @@ fn App.switch_to(edit self, gait: Gait) {
 }
 
 pub fn App.tick(edit self) {
+  claim if old @phase is :playing {
+    @crossing.trail.size == old @crossing.trail.size + 1
+  } else {
+    identical(self, old self)
+  }
+
   if @phase is not :playing { return }
   @crossing.tick()
   outcome = @crossing.outcome else return

@@ -32,6 +32,7 @@ pub type Crossing {
   claim if @outcome == :too_late { @trail.size == deadline }
   claim if @outcome is some(outcome) { (outcome is :arrived) == is_on_pack(@bear, @sheet) }
   claim @bear.keeps_paws_near(0.0)
+  claim ends_wet(@trail) == @bear.is_in_water()
 
   // Only a tick changes the ice, or anything else but the bear's heading and gait.
   claim every method except [tick] {
@@ -45,12 +46,32 @@ pub fn Crossing.new(take sheet: Sheet, start: Point) -> Crossing {
 
 fn is_on_pack(bear: Bear, sheet: Sheet) -> Bool { sheet.at(bear.center()) is :pack }
 
-pub fn Crossing.time(self) -> Duration { tick_length * @trail.size }
+pub fn Crossing.time(self) -> Duration {
+  claim result.ms() == 50 * @trail.size
+
+  tick_length * @trail.size
+}
+
+spec fn ends_wet(trail: [Footprint]) -> Bool { trail.last() is some(last) and last.pose is :afloat }
+
+spec fn falls_in(trail: [Footprint]) -> [Point] {
+  last = trail.last() else return []
+  before = trail[..trail.size - 1]
+  if ends_wet(trail) and not ends_wet(before) {
+    falls_in(before) + [last.at]
+  } else {
+    falls_in(before)
+  }
+}
 
 // Returns the place of each fall into the water.
 pub fn Crossing.plunges(self) -> List<Point> {
+  claim result == falls_in(@trail)
+
   var places = List<Point>(), was_wet = false
-  for footprint in @trail {
+  for done, footprint in @trail {
+    invariant places == falls_in(@trail[..done]) and was_wet == ends_wet(@trail[..done])
+
     is_wet = footprint.pose is :afloat
     if is_wet and not was_wet { places.push(footprint.at) }
     was_wet = is_wet
@@ -81,6 +102,14 @@ pub fn Crossing.tick(edit self) {
     @trail == old @trail + [Footprint { at: @bear.center(), pose: @bear.pose() }]
       and (@outcome == :arrived) == is_on_pack(@bear, @sheet)
   }
+
+  // A swim is counted, where the bear is, exactly when a bear that was dry is now in the water.
+  claim @plunges()
+    == if @bear.is_in_water() and not (old @bear).is_in_water() {
+      (old self).plunges() + [@bear.center()]
+    } else {
+      (old self).plunges()
+    }
 
   // All that a tick does to a cell: any drift that's due, and then the cracking rule, under the
   // weight of the bear where it now is and the wind as it now blows.
