@@ -169,3 +169,70 @@ test "a gait that's chosen during the first stride begins when that ends" {
   bear.go(edit sheet, 1)
   expect bear.stance is :sprawling
 }
+
+test "a runner plants a forepaw on one side and a hind paw on the other, and then changes sides" {
+  var sheet = even_ice(200), bear = at_full_speed(sheet)
+  expect bear.touched(sheet) == [Point { x: 23, y: 30 }, Point { x: 19, y: 34 }]
+  bear.go(edit sheet, stride_ticks)
+  expect bear.touched(sheet).map(paw => paw.y) == [34, 30]
+}
+
+test "a runner falls in only when both paws have lost their footing" {
+  var bear = at_full_speed(even_ice(200))
+  holding = each(0, 1)
+  paws = bear.touched(even_ice(200))
+  bear.advance(Sheet.new(point => if paws[..holding].has(point) { :shore } else { :sea }))
+  expect bear.is_in_water() == (holding == 0)
+}
+
+// Open water, but for this ice under the first `count` cells of a sprawl.
+fn ice_under_sprawl(count: Int, thickness: ice.Thickness) -> Sheet {
+  cells = Pose.spread.underside(:east, start)[..count]
+  Sheet.new(point => if cells.has(point) { ice.new_ice(thickness) } else { :sea })
+}
+
+test "a bear that's lying down falls in when fewer than 6 cells hold it" {
+  holding = each(0..=8)
+  var bear = Bear.new(start)
+  bear.advance(ice_under_sprawl(holding, 250))
+  expect bear.is_in_water() == (holding < 6)
+}
+
+test "a fall begins with 1.5 s of floundering on the spot, and then the bear swims" {
+  var sheet = Sheet.new(_ => :sea), bear = Bear.new(start)
+  bear.go(edit sheet, 30)
+  expect bear.stance is :floundering(_) and bear.center() == start
+  bear.go(edit sheet, 1)
+  expect bear.stance is :swimming
+  bear.go(edit sheet, 100)
+  expect bear.center().x == start.x + 11
+}
+
+fn in_water(stance: Stance) -> Bear { Bear { motion: Motion.resting_at(start), stance } }
+
+test "a floundering bear claws at 4 cells, and a swimmer weighs on all 15 that it floats in" {
+  sheet = even_ice(20)
+  expect in_water(:floundering(0)).loads(sheet).map(load => load.grams) == List.filled(4, 112_500)
+  expect in_water(:swimming).loads(sheet).map(load => load.grams) == List.filled(15, 30_000)
+}
+
+test "a swimmer breaks a channel through thin ice" {
+  var sheet = even_ice(20), bear = in_water(:swimming)
+  bear.go(edit sheet, 200)
+  expect bear.is_in_water() and bear.center().x >= start.x + 12
+  for x in start.x..bear.center().x { expect sheet.at(Point { x, y: start.y }) is :gap }
+}
+
+test "ice that's in its way halves a swimmer's speed" {
+  sheet = even_ice(20)
+  var bear = in_water(:swimming)
+  for _ in 0..100 { bear.advance(sheet) }
+  expect bear.center().x == start.x + 6
+}
+
+test "a swimmer climbs out once 22 cells would bear it" {
+  (count, thickness, climbs_out) = each((22, 46, true), (21, 250, false), (30, 45, false))
+  var bear = in_water(:swimming)
+  bear.advance(ice_under_sprawl(count, thickness))
+  expect (bear.stance is :sprawling) == climbs_out
+}

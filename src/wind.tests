@@ -27,6 +27,12 @@ test "thick ice stops a crack, until the wind has risen" {
   expect sheet.gap_count() == gaps
 }
 
+test "a crack takes the weak way through thick ice" {
+  var sheet = Sheet.new(at => ice.new_ice(if at.x - root.x == at.y - root.y { 60 } else { 250 }))
+  blow(edit sheet, [Tip { at: root, heading: :south, reach: 15 }])
+  expect sheet.gap_count() == 16 and sheet.at(root.plus(Point { x: 15, y: 15 })) is :gap
+}
+
 test "a crack ends where it joins another" {
   var sheet = Sheet.new(point => if point.y == 25 { :gap } else { ice.new_ice(60) })
   blow(edit sheet, [Tip { at: root, heading: :south, reach: 15 }])
