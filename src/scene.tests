@@ -58,6 +58,29 @@ test "every cell is drawn in its true color, and in its true place around the be
   screens.check_scene(screens.pixels(frame.runs()), crossing)
 }
 
+test "most of the view is ahead of the bear, and a splash hides only what's near it" {
+  var crossing = Crossing.new(Sheet.new(_ => :sea), Point { x: 160, y: 32 })
+  for _ in 0..each(1, 15, 30) { crossing.tick() }
+  var frame = Frame.new((80, 21))
+  draw(edit frame, :true_color, crossing)
+  for y, row in screens.pixels(frame.runs()) {
+    for x, color in row {
+      if (x - 24).abs() > 10 or (y - 21).abs() > 10 { expect look_of(color) is :navy }
+    }
+  }
+}
+
+test "the bear's outline never makes the ice look stronger" {
+  var frame = Frame.new((80, 21))
+  cell = ice.new_ice(each(20, 45, 70, 120))
+  draw(edit frame, :true_color, Crossing.new(Sheet.new(_ => cell), Point { x: 160, y: 32 }))
+  :rgb(_, _, plain_blue) = cell_pixel(cell, origin, 0).color() else panic("ice has a color")
+  for color in screens.pixels(frame.runs()).flat_map(row => row) {
+    is_bear = look_of(color) is :brown
+    expect is_bear or (color is :rgb(_, _, blue) and blue <= plain_blue)
+  }
+}
+
 type Fate = no_mark | cracks | falls_in
 
 // What comes of running off the shore onto this ice, and going on for 4 s in this gait.

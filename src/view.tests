@@ -1,5 +1,6 @@
 // A Session runs the view with no terminal.
 import extra/tui { Frame }
+import ./heading { Heading }
 import ./players
 import ./screens
 
@@ -60,6 +61,25 @@ test "an arrow turns the bear an eighth of the way round" {
   expect player.app.crossing.bear.heading == :north
   _ = player.play(right.repeat(5))
   expect player.app.crossing.bear.heading == :east
+}
+
+test "each arrow, and its letter, turns the bear to that side" {
+  (keys, side) = each(
+    ([up, "w"], Heading.north),
+    (["\x1b[B", "s"], Heading.south),
+    (["\x1b[D", "a"], Heading.west),
+    ([right, "d"], Heading.east),
+  )
+
+  var player = Player()
+  _ = player.play(" w{keys[each(0, 1)].repeat(4)}")
+  expect player.app.crossing.bear.heading == side
+}
+
+test "only a gait starts the clock, and the bear doesn't turn before that" {
+  var player = Player()
+  expect player.play(each("p", "pp", "w", up, "r"), 5).contains("Press Space to run.")
+  expect player.app.crossing.time() == 0s and player.app.crossing.bear.heading == :east
 }
 
 test "a pause stops the clock and the bear" {

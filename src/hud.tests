@@ -1,0 +1,65 @@
+import ./grid { Point }
+import ./ice { Cell, Sheet }
+
+fn status(crossing: Crossing) -> Text {
+  var session = ui.Session.new((80, 1))
+  frame = session.render((edit provider) => with ui.View = edit provider { status_line(crossing) })
+  frame.text().trim()
+}
+
+fn set_out(ground: fn(Point) -> Cell) -> Crossing {
+  Crossing.new(Sheet.new(ground), Point { x: 0, y: 9 })
+}
+
+fn Crossing.run_for(edit self, ticks: Int) {
+  for _ in 0..ticks {
+    @switch_to(:run)
+    @tick()
+  }
+}
+
+test "the status line follows the bear through two swims" {
+  var crossing = set_out(at => if at.x < 100 and at.x % 50 >= 30 { :sea } else { :shore })
+  var stages = List<Text>()
+  for _ in 0..700 {
+    crossing.run_for(1)
+    line = status(crossing)
+    stages.push("{line.cut(' ').0} {line.cut_last(' ').1 else panic("it has several words")}")
+  }
+
+  stages.dedup()
+  expect stages.join(", ")
+    == "RUN 0, SPLASH 1, SWIM 1, SPRAWL 1, RUN 1, SPLASH 2, SWIM 2, SPRAWL 2, RUN 2"
+}
+
+test "the gauges show how far the bear has come, and how far the wind has risen" {
+  var crossing = set_out(_ => :shore)
+  (ticks, gauges) = each(
+    (0, "pack ··········  wind ·········· 70 s left"),
+    (280, "pack █████·····  wind ██········ 56 s left"),
+    (1399, "pack ██████████  wind ██████████  1 s left"),
+  )
+
+  crossing.run_for(ticks)
+  expect status(crossing).contains(gauges)
+}
+
+test "the gale is announced as it begins, and not before" {
+  var crossing = set_out(_ => :shore)
+  crossing.run_for(1279)
+  expect warning(crossing) is none
+  crossing.run_for(1)
+  expect warning(crossing) == "Gale! The water is opening at the pack"
+}
+
+test "a bear that's adrift is told so" {
+  var crossing = set_out(_ => ice.new_ice(250))
+  crossing.run_for(1)
+  expect warning(crossing) == "Adrift! Get off this plate"
+}
+
+test "every time is shown exactly" {
+  for ticks in 0..=wind.deadline {
+    expect seconds(tick_length * ticks) == "{(F64(ticks) * 0.05).to_fixed(2)} s"
+  }
+}
