@@ -136,8 +136,12 @@ pub fn Crossing.tick(edit self) {
     every load in @bear.loads(ground) { ground.at(load.at).is_solid() }
   }
 
+  // A drift carries the bear exactly when it's mostly on loose ice, and nothing else carries it.
   claim if old @outcome is none and (old self).is_drift_due() {
     @is_adrift == are_mostly_loose((old @bear).touched(old @sheet), old @sheet)
+      and Bear.carry.calls.size == if @is_adrift { 1 } else { 0 }
+  } else {
+    Bear.carry never called
   }
 
   // The bear's weight is on the ice in every tick, and only once.
@@ -181,6 +185,7 @@ fn drift(edit sheet: Sheet, edit bear: Bear, edit wind: Wind) -> Bool {
   claim sheet == (old sheet).drifted()
   claim result == are_mostly_loose((old bear).touched(old sheet), old sheet)
   claim if not result { identical(bear, old bear) }
+  claim Bear.carry.calls.size == if result { 1 } else { 0 }
   claim if (old bear).keeps_paws_near(0.0) { bear.keeps_paws_near(0.001) }
 
   touched = bear.touched(sheet)

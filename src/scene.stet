@@ -40,7 +40,8 @@ pub fn cell_pixel(cell: Cell, at: Point, ticks: Int) -> Pixel {
   claim (result.paint is :shore | :pack) == cell.is_land()
 
   // Cracked ice makes no promise. Whole ice is painted for the hardest gait that it bears unharmed.
-  claim (result.paint is :crack) == (cell is :ice(ice) and ice.is_cracked())
+  claim (result.paint is :crack)
+    == (cell is :ice(ice) and ice.strength < full_strength(ice.thickness))
   claim if cell is :ice(ice) and ice.strength == full_strength(ice.thickness) {
     (result.paint is :thick) == cell.can_bear(bear_weight / 2)
       and (result.paint is :thick | :firm | :thin) == cell.can_bear(bear_weight / 15)
