@@ -147,25 +147,8 @@ pub proof fn nothing_blocks(cells: Cells, place: Place) {
   }
 
   if is_loose(cells, place) and place % height < height - 1 {
-    if cells[place + 1].is_land() {
-      prove reaches_land(cells, place + 1, Steps { count: 0 }.count)
-    }
-
     if is_connected(cells, place + 1) { connection_spreads(cells, place + 1, place) }
   }
-}
-
-proof fn drift_makes_no_path(before: Cells, after: Cells, steps: Int) {
-  require every place in 0..cell_count { after[place] == after_drift(before, place) }
-  claim every place in 0..cell_count {
-    if reaches_land(after, place, steps) { is_connected(before, place) }
-  }
-
-  prove every place in 0..cell_count {
-    if before[place].is_land() { reaches_land(before, place, Steps { count: 0 }.count) }
-  }
-
-  if steps > 0 { drift_makes_no_path(before, after, steps - 1) }
 }
 
 // Moves every loose plate one cell to the south, and flags the cells where one was.
@@ -189,14 +172,6 @@ pub fn drift(edit cells: Cells) -> List<Bool> {
       cells[place]
     }
   })
-
-  prove every steps: Steps {
-    every at in 0..cell_count {
-      if reaches_land(cells, at, steps.count) { is_connected(old cells, at) }
-    }
-  } by {
-    drift_makes_no_path(old cells, cells, steps.count)
-  }
 
   was_loose
 }

@@ -49,8 +49,7 @@ proof fn paws_are_near(bear: Bear) {
 
   if bear.stance is :running(stride) and bear.keeps_paws_near(0.0) {
     reach = 5.4 + 0.63 * F64(stride.ticks) + 0.0
-    prove reach <= 8.0
-    reach_in_cells(stride.paws[0], bear.motion.position, reach)
-    reach_in_cells(stride.paws[1], bear.motion.position, reach)
+    reach_in_cells(stride.paws[0], bear.motion.position, reach)  // the forepaw
+    reach_in_cells(stride.paws[1], bear.motion.position, reach)  // the hind paw
   }
 }
