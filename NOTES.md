@@ -23,19 +23,28 @@ SPEC.md is a short brief. These are the readings that were chosen.
 - Ice that's h cm thick bears h² kg on a cell. Overloaded ice loses a twelfth of the excess in each
   tick of 50 ms, and breaks when it has no strength left.
 - A paw or a flank that's over water bears nothing, so the rest bears more. A swimmer's weight is on
-  the cells that it floats in, and breaks any thin ice among them.
+  the cells that it floats in, and breaks any thin ice among them. A floundering bear puts it all on
+  up to 4 solid cells among those, which widens the hole.
 - A running bear falls in when both paws lose their footing, and one that's lying down when fewer
   than 6 cells hold it. Each fall is one swim, and begins with 1.5 s of floundering.
+- A swimmer goes at half speed while there's ice in its way. It climbs out once 22 cells of a sprawl
+  would bear it.
 - A bear that gets up to run finishes its first stride, 0.25 s, before it can change its gait.
 - A slide that's too slow becomes a sprawl. The bear never stands still on the ice.
 - About one in five cells that the bear cracks starts a crack that grows. Thick ice holds a crack up
   until the wind has risen.
 - From 14 s on, a gust every 3.5 s starts a crack at the edge of the ice, ahead of the bear.
 - In the last 6 s a gale opens a lead along the pack. A bear that swims it in time still wins.
-- Plates drift south, which is down the screen, and carry a bear that's mostly on them. The edges of
-  the map stop the bear.
+- Plates drift south, which is down the screen, by one cell every 0.4 s. They carry a bear that's
+  mostly on them, which means more than half of the cells that it touches. The edges of the map stop
+  the bear.
+- The bear's outline darkens the cells beside it, and a splash hides a few more.
+- With few colors, one character stands for two cells, and shows the less safe of them.
 - The clock starts at the first gait that's chosen. It counts ticks, so a slow terminal slows the
   game and costs the player no time.
 - New ice is the next seed. The best time lasts only through retries, and nothing is saved.
 - The finish draws the bear's path where it went, over the ice as it ended. Cracks in a plate that
   has drifted have gone with the plate.
+- On the finish's whole map, a pixel stands for a square of cells. It shows a swim first, then the
+  path, then any break: as darker ice, or with few colors as a blank. Cracks that didn't break
+  through may show only in the close-up.

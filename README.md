@@ -35,24 +35,53 @@ The bear weighs 450 kg. Running puts that on 2 paws, sliding on 15 cells of bell
 A bear that falls in flounders, swims until it finds ice that will bear it, and climbs out sprawling.
 
 ## What's proved
-- The loads that the bear puts on the cells it touches add up to its whole weight, and they press on
-  the ice once in every tick. Which cells it touches is only tested.
+**The bear's weight**
+- In every tick, the loads that the bear puts on the cells it touches add up to its whole weight,
+  and press on the ice once.
+- Unless it's in the water, those are exactly the solid cells under its planted paws or its body, and
+  there's at least one. In the water, they're among the cells that it floats in.
+- None of them is more than 8 rows or columns from the bear's center, or 5 if it isn't running. The
+  first limit rests on a bound on sines and cosines, which is checked on every call.
+- The shapes of the poses, and just where a paw lands, are only tested.
+
+**Cracking**
 - A cell weakens or breaks exactly when the loads on it, the bear's and the wind's together, exceed
-  its remaining strength. No load changes anything else, or makes ice stronger. Where the wind puts
-  its loads is only tested.
-- When the ice drifts, the cells that move are exactly those with no path of unbroken ice to the
-  shore or the pack. Each moves one cell downwind unchanged, unless it would leave the map, or
-  would come to lie beside fast ice, the shore or the pack. Then it's lost, so a plate never joins
-  on again.
-- Uncracked ice is graded as fit to run, slide or sprawl on exactly when it bears the weight spread
-  over 2, 15 or 30 cells. The colors of the grades, and that pale blue ice holds a runner, are only
-  tested.
-- A crossing is won exactly when the bear is on the pack by the deadline. It's lost only at the
-  deadline, and no tick changes it after that. Each tick adds the bear's place and pose to the trail.
+  its remaining strength. No load changes anything else, or makes ice stronger.
+- A tick does nothing to the ice but any drift that's due, and then that rule, with the loads of
+  this crossing's bear and wind. No key changes the ice, except by starting afresh.
+- How fast overloaded ice gives way, and where and how hard the wind pulls, are only tested.
+
+**Drifting**
+- The ice drifts every 0.4 s. The cells that move are exactly those with no path of unbroken ice to
+  the shore or the pack.
+- Each moves one cell downwind unchanged, unless it would leave the map, or would come to lie beside
+  fast ice, the shore or the pack. Then it's lost, so a plate never joins on again.
+- A drift carries the bear exactly when more than half of the cells it touches are loose. That it's
+  carried one cell downwind, and that growing cracks go with their plates, is only tested.
+
+**Color**
+- Whole ice gets the paint for running, sliding or sprawling by whether it bears the weight spread
+  over 2, 15 or 30 cells. Exactly the cracked ice is painted as cracked, and water and land as such.
+- The color of each paint, where a cell is drawn, the legend, the line between pale blue and blue,
+  and that pale blue ice holds a runner, are only tested.
+
+**The finish**
+- A crossing is won exactly when the bear's center is on the pack by the deadline. It's lost only at
+  the deadline, and nothing changes it after that.
+- Each tick adds 50 ms to the time, and the bear's place and pose to the trail. The clock stands
+  still before the start, in a pause and at the finish.
+- A swim is counted exactly when a bear that was out of the water ends a tick in it.
+- That the deadline is at 70 s, the best time, and what the finish's screen shows, are only tested.
 
 ## What's only tested
-Movement, swimming, the growth of cracks, the count of swims, the keys and the screens. So is the
-fairness of the ice: scripted players cross a sample of seeds, and running or sprawling alone doesn't.
+- The bear's speeds, and when it falls in and climbs out.
+- Growing cracks, gusts and the gale, both alone and as part of a crossing.
+- The keys and the screens. The tests read a frame back, name its colors as the table above does, and
+  compare its pixels with the ice and the trail. They send the bear over ice of every thickness, to
+  see that it bears what its color says.
+- The fairness of the ice. Scripted players cross a sample of seeds, and running or sprawling alone
+  doesn't. Nothing shows that every seed can be won.
+
 Indexes and arithmetic that the compiler can't prove safe are checked as the game runs.
 
 ## The code
@@ -61,6 +90,7 @@ Indexes and arithmetic that the compiler can't prove safe are checked as the gam
 | grid, heading, terrain | The map's cells, the eight directions, and making ice from a seed |
 | ice, plates, grade | Cracking, drifting, and the five kinds of ice |
 | bear, motion, pose, weight | The bear's gaits, movement, shapes and load |
+| proofs/paws | Why a runner's paws stay near it |
 | wind, cracks | Gusts, the gale, and cracks that grow |
 | crossing, app | One attempt, and a sitting of several |
 | main, view, hud, finish, scene, picture | The terminal, the keys and the drawing |
