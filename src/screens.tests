@@ -39,7 +39,7 @@ pub fn look_of(color: Color) -> Look {
     return if red > 140 { :pale_blue } else { :blue }
   }
 
-  if blue > 80 { :gray } else { :nearly_black }
+  if blue > 150 { :other } else if blue > 80 { :gray } else { :nearly_black }
 }
 
 pub fn true_look(cell: Cell) -> Look {
