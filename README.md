@@ -42,7 +42,7 @@ A bear that falls in flounders, swims until it finds ice that will bear it, and 
   there's at least one. In the water, they're among the cells that it floats in.
 - None of them is more than 8 rows or columns from the bear's center, or 5 if it isn't running. The
   first limit rests on a bound on sines and cosines, which is checked on every call.
-- The shapes of the poses, and just where a paw lands, are only tested.
+- The shapes of the poses, which pose each gait has, and just where a paw lands, are only tested.
 
 **Cracking**
 - A cell weakens or breaks exactly when the loads on it, the bear's and the wind's together, exceed
@@ -67,7 +67,7 @@ A bear that falls in flounders, swims until it finds ice that will bear it, and 
 
 **The finish**
 - A crossing is won exactly when the bear's center is on the pack by the deadline. It's lost only at
-  the deadline, and nothing changes it after that.
+  the deadline, and its outcome never changes after that.
 - Each tick adds 50 ms to the time, and the bear's place and pose to the trail. The clock stands
   still before the start, in a pause and at the finish.
 - A swim is counted exactly when a bear that was out of the water ends a tick in it.
