@@ -122,16 +122,25 @@ test "no shade or texture takes a cell out of its true color" {
   }
 }
 
-test "a 256-color terminal shows no two kinds of ice, or ice and water, in the same color" {
-  cells = all_kinds_of_cell().filter(cell => not cell.is_land())
+// Returns the color that a 256-color terminal is told to give each of these cells.
+fn shown_in_256_colors(cells: [Cell]) -> List<tui.Color> {
   var frame = Frame.new((cells.size, 1))
   picture.fill(edit frame, :ansi256, (x, _) => cell_pixel(cells[x], Point { x, y: 0 }, 0))
   var display = tui.Display.new(tui.Modes { palette: :ansi256 })
   var terminal = tui.Pane.new(cells.size, 1, 0)
   _ = terminal.push(display.draw(frame))
+  screens.pixels(terminal.frame(0).runs())[0]
+}
 
+test "a 256-color terminal doesn't show a deep crack as gray" {
+  // The colors from 232 on are grays.
+  expect shown_in_256_colors([cracked(120, 10)])[0] is :numbered(number) and number < 232
+}
+
+test "a 256-color terminal shows no two kinds of ice, or ice and water, in the same color" {
+  cells = all_kinds_of_cell().filter(cell => not cell.is_land())
   var meanings = Map<tui.Color, screens.Look>()
-  shown = screens.pixels(terminal.frame(0).runs())[0]
+  shown = shown_in_256_colors(cells)
   for x, cell in cells {
     expect shown[x] is :numbered(_)
     expect meanings.get_or_insert(shown[x], true_look(cell)) == true_look(cell)
