@@ -137,6 +137,16 @@ test "a 256-color terminal doesn't show a deep crack as gray" {
   expect shown_in_256_colors([cracked(120, 10)])[0] is :numbered(number) and number < 232
 }
 
+test "a 256-color terminal shows every cell in its true color" {
+  cells = all_kinds_of_cell()
+  var wrong = Set<(screens.Look, screens.Look)>()
+  for x, color in shown_in_256_colors(cells) {
+    if look_of(color) != true_look(cells[x]) { wrong.add((true_look(cells[x]), look_of(color))) }
+  }
+
+  expect wrong.keys() == []
+}
+
 test "a 256-color terminal shows no two kinds of ice, or ice and water, in the same color" {
   cells = all_kinds_of_cell().filter(cell => not cell.is_land())
   var meanings = Map<tui.Color, screens.Look>()

@@ -22,6 +22,7 @@ pub type Look =
   | other
 
 pub fn look_of(color: Color) -> Look {
+  if color is :numbered(number) { return look_of_number(Int(number)) }
   :rgb(r, g, b) = color else return :other
   (red, green, blue) = (Int(r), Int(g), Int(b))
   if red + green + blue == 0 { return :black }
@@ -40,6 +41,30 @@ pub fn look_of(color: Color) -> Look {
   }
 
   if blue > 150 { :other } else if blue > 80 { :gray } else { :nearly_black }
+}
+
+// A 256-color terminal has 16 colors of its user's own, then 6 levels each of red, green and blue,
+// and then 24 grays.
+fn look_of_number(number: Int) -> Look {
+  if number < 16 { return :other }
+  if number >= 232 { return look_of_gray(8 + 10 * (number - 232)) }
+
+  levels = [0, 95, 135, 175, 215, 255]
+  mix = number - 16
+  (red, green, blue) = (levels[mix / 36], levels[mix / 6 % 6], levels[mix % 6])
+  if red == green and green == blue { return look_of_gray(red) }
+  if red >= green > blue { return :brown }
+  if blue > red > green { return :purple }
+  if red + green == 0 { return :navy }
+  if not (blue >= green > red) { return :other }
+  if green > 205 { :pale_blue } else { :blue }
+}
+
+table look_of_gray(level: Int) -> Look {
+  1..=60    => :nearly_black
+  70..=150  => :gray
+  206..=255 => :white
+  else      => :other
 }
 
 pub fn true_look(cell: Cell) -> Look {
