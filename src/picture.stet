@@ -5,15 +5,17 @@ import extra/tui { Color, Frame, Run, Style }
 // A terminal with few colors or none shows `glyph` in the `basic` color. Then there's one glyph for
 // two pixels, and the paint that's lower in this table wins. So the ground goes from the safest to
 // the least safe, and a character never promises more than either of its cells will bear.
+//
+// A 256-color terminal rounds a dull color to a gray, which is the color of frail ice.
 pub table Paint | rgb: (u8, u8, u8) | glyph: Str | basic: Color {
   pack          | (244, 244, 255)   | "^"        | :white
-  shore         | (112, 104, 98)    | "#"        | :green
+  shore         | (150, 136, 100)   | "#"        | :green
   thick         | (226, 238, 246)   | "█"        | :white
   firm          | (160, 204, 220)   | "▓"        | :white
   thin          | (84, 146, 176)    | "▒"        | :cyan
   frail         | (76, 89, 104)     | "░"        | :cyan
   skim          | (44, 48, 56)      | "."        | :cyan
-  crack         | (122, 96, 150)    | "x"        | :magenta
+  crack         | (146, 76, 196)    | "x"        | :magenta
   sea           | (4, 20, 72)       | "~"        | :blue
   gap           | (2, 16, 64)       | " "        | :blue
   foam          | (190, 225, 255)   | "*"        | :white
@@ -73,7 +75,7 @@ test "a character shows the upper pixel in front, and the lower one behind" {
     light: if y == 0 { 50 } else { 200 },
   })
 
-  style = Style { color: :rgb(56, 52, 49), background: :rgb(224, 208, 196) }
+  style = Style { color: :rgb(75, 68, 50), background: :rgb(255, 255, 200) }
   expect frame.runs() == [[Run { text: "▀", style }]]
 }
 
