@@ -188,6 +188,17 @@ test "a crack deepens on a drifting plate just as it does on fast ice" {
   }
 }
 
+fn Crossing.ice_count(self) -> Int { @sheet.cells.count(cell => cell is :ice(_)) }
+
+test "a gust's crack runs right through a drifting plate" {
+  var crossing =
+    channel(300, at => if 12 <= at.x < 99 and at.y < 15 { ice.new_ice(45) } else { :sea })
+  crossing.wait(280)
+  before = crossing.ice_count()
+  crossing.wait(69)
+  expect before - crossing.ice_count() == 15
+}
+
 // Finds the loose ice by a search of its own, over points and not places.
 fn loose_ice(sheet: Sheet) -> Set<Point> {
   points = List.filled_by(grid.cell_count, place => grid.point_of(place))
