@@ -1,4 +1,5 @@
 import random
+import ./cracks { Tip }
 import ./ice { Cell }
 import ./terrain
 
@@ -197,6 +198,57 @@ test "a gust's crack runs right through a drifting plate" {
   before = crossing.ice_count()
   crossing.wait(69)
   expect before - crossing.ice_count() == 15
+}
+
+// `starts_broken` is for a crack that begins where a paw went right through.
+data Crack { heading: Heading, reach: Reach, delay: Delay, starts_broken: Bool }
+
+type Reach = Int where 0 <= it <= 15
+type Delay = Int where 0 <= it <= 8
+
+fn Crossing.total_strength(self) -> Int {
+  @sheet.cells.sum(cell => if cell is :ice(ice) { ice.strength } else { 0 })
+}
+
+// The strength that a floe has lost to this crack after each second. A bridge may hold it fast.
+fn damage_by(crack: Crack, thickness: ice.Thickness, has_bridge: Bool) -> List<Int> {
+  root = Point { x: 60, y: 20 }
+  var crossing = channel(300, at => {
+    if at == root and crack.starts_broken { return :gap }
+    is_ice = (40 <= at.x < 80 and at.y < 40) or (has_bridge and at.y == 0)
+    if is_ice { ice.new_ice(thickness) } else { :sea }
+  })
+
+  crossing.wind =
+    Wind.new([Tip { at: root, heading: crack.heading, reach: crack.reach, delay: crack.delay }])
+  at_first = crossing.total_strength()
+  var damage = List<Int>()
+  for _ in 0..5 {
+    crossing.wait(20)
+    damage.push(at_first - crossing.total_strength())
+  }
+
+  damage
+}
+
+test "any crack does to a drifting plate just what it does to fast ice" (
+  crack: Crack,
+  thickness: ice.Thickness,
+) {
+  expect damage_by(crack, thickness, false) == damage_by(crack, thickness, true)
+}
+
+test "a crack that goes under with its plate doesn't come up in fast ice" {
+  var crossing = channel(300, at => {
+    is_plate = 40 <= at.x < 80 and at.y < 20
+    if is_plate or at.y > 20 { ice.new_ice(60) } else { :gap }
+  })
+
+  fresh = crossing.sheet
+  tip = Tip { at: Point { x: 60, y: each(15..20) }, heading: :south, reach: 15, delay: each(0..=8) }
+  crossing.wind = Wind.new([tip])
+  crossing.wait(40)
+  expect crossing.changed_since(fresh).filter(at => at.y > 20) == []
 }
 
 // Finds the loose ice by a search of its own, over points and not places.

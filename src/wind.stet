@@ -17,9 +17,9 @@ const gale_load = 8_200_000
 // In cells, at the deadline.
 const open_lead_width = 20
 
-pub type Wind { tips: List<Tip> = [] }
+pub type Wind { tips: List<Tip> }
 
-pub fn Wind.new() -> Wind { Wind {} }
+pub fn Wind.new(take tips: List<Tip> = []) -> Wind { Wind { tips } }
 
 // The load at a crack's tip, in grams. At first it stops at thick ice, and in the end at nothing.
 fn pull(ticks: Size) -> Size { 220_000 + 480_000 * ticks / deadline }
