@@ -32,7 +32,8 @@ SPEC.md is a short brief. These are the readings that were chosen.
 - A bear that gets up to run finishes its first stride, 0.25 s, before it can change its gait.
 - A slide that's too slow becomes a sprawl. The bear never stands still on the ice.
 - About one in five cells that the bear cracks starts a crack that grows. Thick ice holds a crack up
-  until the wind has risen.
+  until the wind has risen. A crack grows on a plate as it does on fast ice, and ends if its tip
+  slides under.
 - From 14 s on, a gust every 3.5 s starts a crack at the edge of the ice, ahead of the bear.
 - In the last 6 s a gale opens a lead along the pack. A bear that swims it in time still wins.
 - Plates drift south, which is down the screen, by one cell every 0.4 s. They carry a bear that's

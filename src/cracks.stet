@@ -41,10 +41,13 @@ fn is_first_crack(load: Load, sheet: Sheet) -> Bool {
 // Returns the tip a tick later. It's none once the crack has run its length, or has met land, water
 // or another crack.
 pub fn Tip.advanced(self, sheet: Sheet) -> Tip? {
-  if @delay > 0 { return Tip { ..self, delay: @delay - 1 } }
+  // A plate can carry only a tip that's in its ice, so even one that's waiting leaves a hole.
+  claim if result is some(tip) { sheet.at(tip.at) is :ice(_) }
+
+  delay = max(@delay - 1, 0)
   match sheet.at(@at) {
-    :ice(_) => self
-    :gap if @reach > 0 => Tip { ..self, at: try @way_on(sheet), reach: @reach - 1 }
+    :ice(_) => Tip { ..self, delay }
+    :gap if @reach > 0 => Tip { ..self, at: try @way_on(sheet), reach: @reach - 1, delay }
     :gap | :sea | :shore | :pack => none
   }
 }

@@ -148,9 +148,10 @@ pub fn Crossing.tick(edit self) {
   claim if old @outcome is none { load_ice.calls.size == 1 and Sheet.press.calls.size == 1 }
 
   if @outcome is not none { return }
+  @wind.grow_cracks(@sheet)
   if @trail.size % ticks_per_drift == 0 { @is_adrift = drift(edit @sheet, edit @bear, edit @wind) }
   @bear.advance(@sheet)
-  @wind.advance(@sheet, @bear, @trail.size)
+  @wind.start_cracks(@sheet, @bear, @trail.size)
   load_ice(edit @sheet, @bear, @wind.loads(@sheet, @trail.size))
 
   @trail.push(Footprint { at: @bear.center(), pose: @bear.pose() })
@@ -190,7 +191,7 @@ fn drift(edit sheet: Sheet, edit bear: Bear, edit wind: Wind) -> Bool {
 
   touched = bear.touched(sheet)
   was_loose = sheet.drift()
-  wind.carry_tips(was_loose)
+  wind.carry_tips(was_loose, sheet)
   on_loose_ice = touched.count(point => point.place() is some(place) and was_loose[place])
   is_carried = on_loose_ice * 2 > touched.size
   if is_carried { bear.carry() }

@@ -47,17 +47,24 @@ fn gale_loads(sheet: Sheet, ticks: Size) -> List<Load> {
   loads
 }
 
-// Moves on by one tick, in which the bear puts its weight on the sheet.
-pub fn Wind.advance(edit self, sheet: Sheet, bear: Bear, ticks: Size) {
-  @tips = @tips.filter_map(tip => tip.advanced(sheet)) + cracks.started_by(bear.loads(sheet), sheet)
+// Moves the cracks on by one tick. This comes before any drift, so that every tip is then in ice.
+pub fn Wind.grow_cracks(edit self, sheet: Sheet) {
+  @tips = @tips.filter_map(tip => tip.advanced(sheet))
+}
+
+// Adds the cracks that the bear's weight, or a gust, starts in this tick.
+pub fn Wind.start_cracks(edit self, sheet: Sheet, bear: Bear, ticks: Size) {
+  @tips += cracks.started_by(bear.loads(sheet), sheet)
   if gust(sheet, bear.center(), ticks) is some(tip) { @tips.push(tip) }
 }
 
-// A crack in a plate drifts with the plate.
-pub fn Wind.carry_tips(edit self, was_loose: [Bool]) {
+// A crack in a plate drifts with the plate, and ends if the ice at its tip is lost.
+pub fn Wind.carry_tips(edit self, was_loose: [Bool], drifted: Sheet) {
   for edit tip in @tips {
     if tip.at.place() is some(place) and was_loose[place] { tip.at.y += 1 }
   }
+
+  @tips.retain(tip => drifted.at(tip.at) is :ice(_))
 }
 
 // A gust starts a crack at one edge of the ice or the other. It does so a little ahead of the bear,

@@ -7,7 +7,7 @@ const root = Point { x: 50, y: 20 }
 fn blow(edit sheet: Sheet, take tips: List<Tip>, ticks: Size = 0) {
   var wind = Wind { tips }
   for _ in 0..600 {
-    wind.tips = wind.tips.filter_map(tip => tip.advanced(sheet))
+    wind.grow_cracks(sheet)
     sheet.press(wind.loads(sheet, ticks))
   }
 }
@@ -93,7 +93,8 @@ test "a crack's tip stays on the same piece of a drifting plate" {
   var wind = Wind { tips: [Tip { at: root, heading: :east, reach: 15 }] }
   for _ in 0..5 {
     sheet.press(wind.loads(sheet, 700))
-    wind.carry_tips(sheet.drift())
+    was_loose = sheet.drift()
+    wind.carry_tips(was_loose, sheet)
   }
 
   expect sheet.cells.count(cell => cell is :ice(ice) and ice.is_cracked()) == 1
