@@ -54,6 +54,17 @@ test "each fall counts as one swim, however long it lasts" {
   expect crossing.plunges().map(plunge => plunge.x / 10) == [2, 5]
 }
 
+test "a slide in the corner of the shore isn't a swim" {
+  var crossing = Crossing.new(terrain.generate(7), terrain.start)
+  crossing.switch_to(:run)
+  for _ in 0..3 { crossing.steer(:north_west) }
+  crossing.wait(100)
+  for _ in 0..2 { crossing.steer(:north_east) }
+  crossing.switch_to(:slide)
+  crossing.wait(5)
+  expect crossing.plunges() == []
+}
+
 test "a loose plate carries the bear, and fast ice doesn't" {
   (gap_x, rows_carried) = each((11, 10), (200, 0))
   sheet = channel(300, point => {
