@@ -236,3 +236,21 @@ test "a swimmer climbs out once 22 cells would bear it" {
   bear.advance(ice_under_sprawl(count, thickness))
   expect (bear.stance is :sprawling) == climbs_out
 }
+
+test "where there's no water, no bear falls in, and a swimmer climbs out" {
+  land = Sheet.new(_ => :shore)
+  (stance, gait) = (each(Stance.sprawling, Stance.swimming), each(Gait.all))
+  for x in [0, 1, 2, 3, 4, 160, 315, 316, 317, 318, 319] {
+    for y in [0, 1, 2, 3, 4, 32, 59, 60, 61, 62, 63] {
+      for heading in Heading.all {
+        motion = Motion { ..Motion.resting_at(Point { x, y }), speed: Pace.run.cruise }
+        var bear = Bear { motion, heading, stance }
+        bear.switch_to(gait, land)
+        for _ in 0..10 {
+          bear.advance(land)
+          expect not bear.is_in_water()
+        }
+      }
+    }
+  }
+}
