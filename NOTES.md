@@ -29,6 +29,7 @@ SPEC.md is a short brief. These are the readings that were chosen.
   than 6 cells hold it. Each fall is one swim, and begins with 1.5 s of floundering.
 - A swimmer goes at half speed while there's ice in its way. It climbs out once 22 cells of a sprawl
   would bear it.
+- Where the map's edge leaves fewer than those 6 or 22 cells under the bear, all that are left will do.
 - A bear that gets up to run finishes its first stride, 0.25 s, before it can change its gait.
 - A slide that's too slow becomes a sprawl. The bear never stands still on the ice.
 - About one in five cells that the bear cracks starts a crack that grows. Thick ice holds a crack up

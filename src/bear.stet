@@ -141,15 +141,23 @@ pub fn Bear.advance(edit self, sheet: Sheet) {
 fn Bear.has_lost_footing(self, sheet: Sheet) -> Bool {
   match @stance {
     :running(_) => @footing(sheet).is_empty()
-    :sliding | :sprawling => @footing(sheet).size < least_footing
+    :sliding | :sprawling => {
+      @footing(sheet).size < cells_needed(least_footing, @pose().underside(@heading, @center()))
+    }
     :floundering(_) | :swimming => false
   }
 }
 
 fn Bear.can_haul_out(self, sheet: Sheet) -> Bool {
-  share = bear_weight.ceil_div(haul_out_cells)
   reach = Pose.spread.underside(@heading, @center())
-  reach.count(point => sheet.at(point).can_bear(share)) >= haul_out_cells
+  needed = cells_needed(haul_out_cells, reach)
+  reach.count(point => sheet.at(point).can_bear(bear_weight.ceil_div(needed))) >= needed
+}
+
+// At the edge of the map a body may lie on fewer cells than it usually needs, and then all of those
+// will do.
+fn cells_needed(usual: Int, underside: [Point]) -> Int {
+  underside.count(point => point.place() is not none).clamp(1, usual)
 }
 
 fn Bear.pace(self, sheet: Sheet) -> Pace {
