@@ -32,6 +32,12 @@ test "the status line follows the bear through two swims" {
     == "RUN 0, SPLASH 1, SWIM 1, SPRAWL 1, RUN 1, SPLASH 2, SWIM 2, SPRAWL 2, RUN 2"
 }
 
+test "a runner whose paws have both gone through isn't said to be on its belly" {
+  var crossing = set_out(at => if at.x < 319 { ice.new_ice(20) } else { :pack })
+  crossing.run_for(1)
+  expect status(crossing).starts_with("RUN    ······ no footing  pack")
+}
+
 test "the gauges show how far the bear has come, and how far the wind has risen" {
   var crossing = set_out(_ => :shore)
   (ticks, gauges) = each(
