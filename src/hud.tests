@@ -1,3 +1,4 @@
+import ./bear { Gait }
 import ./grid { Point }
 import ./ice { Cell, Sheet }
 
@@ -36,6 +37,30 @@ test "a runner whose paws have both gone through isn't said to be on its belly" 
   var crossing = set_out(at => if at.x < 319 { ice.new_ice(20) } else { :pack })
   crossing.run_for(1)
   expect status(crossing).starts_with("RUN    ······ no footing  pack")
+}
+
+fn solid_cells_under_bear(crossing: Crossing) -> Int {
+  bear = crossing.bear
+  under: List<Point> = if bear.stance is :running(stride) {
+    [stride.paws[0], stride.paws[1]]
+  } else {
+    bear.pose().underside(bear.heading, bear.center())
+  }
+
+  under.count(at => crossing.sheet.at(at).is_solid())
+}
+
+test "out of the water, the load that's shown is on the solid cells under the bear" {
+  (thickness, gait) = (each(1, 20, 45, 60, 80, 120), each(Gait.all))
+  var crossing = set_out(at => if at.x < 20 { :shore } else { ice.new_ice(thickness) })
+  for _ in 0..120 {
+    crossing.switch_to(if crossing.bear.center().x < 19 { :run } else { gait })
+    crossing.tick()
+    if crossing.bear.is_in_water() { continue }
+    cells = solid_cells_under_bear(crossing)
+    load = if cells == 0 { "no footing" } else { "{450 / cells} kg x {cells}" }
+    expect status(crossing).contains(" {load} ")
+  }
 }
 
 test "the gauges show how far the bear has come, and how far the wind has risen" {
