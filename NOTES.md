@@ -27,6 +27,8 @@ SPEC.md is a short brief. These are the readings that were chosen.
   up to 4 solid cells among those, which widens the hole.
 - A running bear falls in when both paws lose their footing, and one that's lying down when fewer
   than 6 cells hold it. Each fall is one swim, and begins with 1.5 s of floundering.
+- When the last cell under the bear has just broken, the status line says "no footing". The bear falls
+  in at the next tick, unless a new stride or another gait finds ice.
 - A swimmer goes at half speed while there's ice in its way. It climbs out once 22 cells of a sprawl
   would bear it.
 - Where the map's edge leaves fewer than those 6 or 22 cells under the bear, all that are left will do.

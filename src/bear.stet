@@ -226,6 +226,13 @@ pub spec fn Bear.has_footing(self, sheet: Sheet) -> Bool {
   any point in @contacts() { sheet.at(point).is_solid() }
 }
 
+// Whether nothing holds the bear, though it hasn't fallen in. That can be so only between ticks.
+pub fn Bear.is_unsupported(self, sheet: Sheet) -> Bool {
+  claim result == (not @is_in_water() and not @has_footing(sheet))
+
+  not @is_in_water() and @footing(sheet).is_empty()
+}
+
 // The cells that the bear touches. With no footing, those are the ones that it floats in, so a
 // swimmer breaks a channel through ice that's too thin to climb onto.
 pub fn Bear.touched(self, sheet: Sheet) -> List<Point> {

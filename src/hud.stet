@@ -28,11 +28,16 @@ pub fn seconds(time: Duration) -> Text {
   "{time.ms() / 1000}.{(time.ms() / 10 % 100).zero_pad(2)} s"
 }
 
+fn load_words(crossing: Crossing) -> Text {
+  if crossing.bear.is_unsupported(crossing.sheet) { return "no footing" }
+  loads = crossing.bear.loads(crossing.sheet)
+  "{loads[0].grams / 1000} kg x {loads.size}"
+}
+
 pub fn status_line(crossing: Crossing) {
   bear = crossing.bear
   speed = (bear.motion.speed / Pace.run.cruise * 6.0).round().to_int_clamped(0, 6)
-  loads = bear.loads(crossing.sheet)
-  load = "{loads[0].grams / 1000} kg x {loads.size}"
+  load = load_words(crossing)
   ticks = crossing.trail.size
   wind_style = Style { color: if ticks >= wind.gale_start { :red } else { :cyan } }
   time_left = (wind.deadline - ticks).ceil_div(1s.ms() / tick_length.ms())
