@@ -10,6 +10,18 @@ SPEC.md is a short brief. These are the readings that were chosen.
   pack, even if it's only passing by. If a plate jammed, one that nothing connects would not be
   drifting, and if it touched, it would be connected again.
 - **Does ice that meets only at a corner connect?** No. Cells connect along their sides.
+- **Should a swimmer be able to climb onto gray ice?** It mostly can't, though gray ice bears a
+  sprawl and the screen says "Swim to ice that will bear you". The swimmer's own weight breaks it
+  first. Spreading that weight as a sprawl does would let it, and make swims cheaper.
+- **Should purple say how much cracked ice still bears?** It doesn't. Its shade shows the share of the
+  strength that's left, so thick and thin ice look alike once cracked. Tinting a crack by the gait
+  that it still bears would tell the player more.
+- **Is a break still part of the broken trail once its plate drifts?** No, it counts as open sea from
+  then on. The finish's close-up shows it as water, but the whole map may leave it out. To keep it,
+  holes would have to drift as ice does.
+- **Must every crossing need a change of gait?** No. On some ice, such as seed 38, a bear that runs
+  straight ahead whenever it can arrives in time, after several swims. A shorter deadline would
+  make that rarer.
 
 ## Rules that must always hold
 1. The bear's whole weight is always divided among the cells it touches.
@@ -31,7 +43,8 @@ SPEC.md is a short brief. These are the readings that were chosen.
   in at the next tick, unless a new stride or another gait finds ice.
 - A swimmer goes at half speed while there's ice in its way. It climbs out once 22 cells of a sprawl
   would bear it.
-- Where the map's edge leaves fewer than those 6 or 22 cells under the bear, all that are left will do.
+- Where the map's edge leaves a bear fewer than the 6 cells that it needs to lie on, or the 22 to
+  climb out on, all that are left will do.
 - A bear that gets up to run finishes its first stride, 0.25 s, before it can change its gait.
 - A slide that's too slow becomes a sprawl. The bear never stands still on the ice.
 - About one in five cells that the bear cracks starts a crack that grows. Thick ice holds a crack up
@@ -42,6 +55,8 @@ SPEC.md is a short brief. These are the readings that were chosen.
 - Plates drift south, which is down the screen, by one cell every 0.4 s. They carry a bear that's
   mostly on them, which means more than half of the cells that it touches. The edges of the map stop
   the bear.
+- A bear with no footing counts as touching the cells that it would float in, so a plate can carry a
+  bear that's falling through it, or is in the water among its pieces.
 - The bear's outline darkens the cells beside it, and a splash hides a few more.
 - With few colors, one character stands for two cells, and shows the less safe of them.
 - The clock starts at the first gait that's chosen. It counts ticks, so a slow terminal slows the

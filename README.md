@@ -33,6 +33,7 @@ The bear weighs 450 kg. Running puts that on 2 paws, sliding on 15 cells of bell
 | Purple | It's cracked, and bears less than it did |
 
 A bear that falls in flounders, swims until it finds ice that will bear it, and climbs out sprawling.
+Make for blue ice or better, since a swimmer breaks through most gray ice.
 
 ## What's proved
 **The bear's weight**
@@ -57,7 +58,8 @@ A bear that falls in flounders, swims until it finds ice that will bear it, and 
 - Each moves one cell downwind unchanged, unless it would leave the map, or would come to lie beside
   fast ice, the shore or the pack. Then it's lost, so a plate never joins on again.
 - A drift carries the bear exactly when more than half of the cells it touches are loose. That it's
-  carried one cell downwind, and that growing cracks go with their plates, is only tested.
+  carried one cell downwind, which cells count just after its last footing has broken, and that
+  growing cracks go with their plates, aren't proved.
 
 **Color**
 - Whole ice gets the paint for running, sliding or sprawling by whether it bears the weight spread
@@ -77,10 +79,11 @@ A bear that falls in flounders, swims until it finds ice that will bear it, and 
 - The bear's speeds, and when it falls in and climbs out.
 - Growing cracks, gusts and the gale, both alone and as part of a crossing.
 - The keys and the screens. The tests read a frame back, name its colors as the table above does, and
-  compare its pixels with the ice and the trail. They send the bear over ice of every thickness, to
-  see that it bears what its color says.
-- The fairness of the ice. Scripted players cross a sample of seeds, and running or sprawling alone
-  doesn't. Nothing shows that every seed can be won.
+  compare its pixels with the ice and the trail. They name each shade on a 256-color terminal too.
+  They send the bear over ice of every thickness, to see that it bears what its color says.
+- The fairness of the ice. Scripted players cross a sample of seeds, and on a smaller sample, running
+  or sprawling alone doesn't. No test shows that every seed can be won, and on about one seed in 70,
+  running straight ahead and swimming the rest is enough.
 
 Indexes and arithmetic that the compiler can't prove safe are checked as the game runs.
 
