@@ -41,7 +41,7 @@ fn is_first_crack(load: Load, sheet: Sheet) -> Bool {
 // Returns the tip a tick later. It's none once the crack has run its length, or has met land, water
 // or another crack.
 pub fn Tip.advanced(self, sheet: Sheet) -> Tip? {
-  // A plate can carry only a tip that's in its ice, so even one that's waiting leaves a hole.
+  // A plate can carry only a tip that's in its ice, so no tip waits in a hole.
   claim if result is some(tip) { sheet.at(tip.at) is :ice(_) }
 
   delay = max(@delay - 1, 0)
