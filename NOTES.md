@@ -1,39 +1,23 @@
 # Notes
 
 ## Open questions
-SPEC.md is a short brief. These are the readings that were chosen.
-
-- **Is the wind a load?** Yes. Cracks have to grow and the water has to open, yet ice may crack only
-  under too much load. So the wind's pull is a load, under the same rule as the bear's weight.
-- **What does a drifting plate do when it meets fixed ice?** It slides under it and is gone, as
-  young ice does. A cell is lost as soon as its move would put it beside fast ice, the shore or the
-  pack, even if it's only passing by. If a plate jammed, one that nothing connects would not be
-  drifting, and if it touched, it would be connected again.
-- **Does ice that meets only at a corner connect?** No. Cells connect along their sides.
 - **Should a swimmer be able to climb onto gray ice?** It mostly can't, though gray ice bears a
   sprawl and the screen says "Swim to ice that will bear you". The swimmer's own weight breaks it
   first. Spreading that weight as a sprawl does would let it, and make swims cheaper.
-- **Should purple say how much cracked ice still bears?** It doesn't. Its shade shows the share of the
-  strength that's left, so thick and thin ice look alike once cracked. Tinting a crack by the gait
-  that it still bears would tell the player more.
-- **Is a break still part of the broken trail once its plate drifts?** No, it counts as open sea from
-  then on. The finish's close-up shows it as water, but the whole map may leave it out. To keep it,
-  holes would have to drift as ice does.
-- **Must every crossing need a change of gait?** No. On some ice, such as seed 38, a bear that runs
-  straight ahead whenever it can arrives in time, after several swims. A shorter deadline would
-  make that rarer.
 
 ## Rules that must always hold
-1. The bear's whole weight is always divided among the cells it touches.
+1. The bear's whole weight is always divided among the cells it touches, also while it climbs out.
 2. Ice cracks only where its load exceeds its remaining strength, and a crack never heals.
 3. A plate drifts exactly when no unbroken ice connects it to the shore or the pack.
-4. The color of the ice tells the truth about what it will bear.
+4. The color of the ice, whole or cracked, tells the truth about what it will bear.
 5. The bear wins only by reaching the pack before the wind opens the water, and a good player can.
 6. The finish shows the true time, swims and trail.
 
 ## Other rules
 - Ice that's h cm thick bears h² kg on a cell. Overloaded ice loses a twelfth of the excess in each
   tick of 50 ms, and breaks when it has no strength left.
+- The wind's pull is a load, and cracks ice by the same rule as the bear's weight.
+- Cells connect along their sides. Ice that meets only at a corner doesn't connect.
 - A paw or a flank that's over water bears nothing, so the rest bears more. A swimmer's weight is on
   the cells that it floats in, and breaks any thin ice among them. A floundering bear puts it all on
   up to 4 solid cells among those, which widens the hole.
@@ -55,15 +39,27 @@ SPEC.md is a short brief. These are the readings that were chosen.
 - Plates drift south, which is down the screen, by one cell every 0.4 s. They carry a bear that's
   mostly on them, which means more than half of the cells that it touches. The edges of the map stop
   the bear.
+- A plate that meets fixed ice slides under it and is gone. A cell is lost as soon as its move would
+  put it beside fast ice, the shore or the pack, even if it's only passing by.
 - A bear with no footing counts as touching the cells that it would float in, so a plate can carry a
   bear that's falling through it, or is in the water among its pieces.
+- Cracked ice has four shades of purple, by the hardest gait that it still bears unharmed: a run with
+  225 kg or more left, a slide with 30, a sprawl with 15, and otherwise nothing. The less it bears,
+  the darker it is. The legend in play explains them, within 80 columns.
 - The bear's outline darkens the cells beside it, and a splash hides a few more.
-- With few colors, one character stands for two cells, and shows the less safe of them.
+- The colors are those of the terminal that the game draws on, wherever standard error goes.
+- With few colors, each shade of cracked ice has its own glyph, in magenta. One character stands for
+  two cells. It shows water before any ice, and otherwise the cell that bears less by those four
+  steps, or the cracked one on a tie. So pale blue ice counts as bearing a slide.
+- A crossing needn't take a change of gait. On the odd seed, running straight ahead and swimming the
+  rest wins within the 70 s.
 - The clock starts at the first gait that's chosen. It counts ticks, so a slow terminal slows the
   game and costs the player no time.
 - New ice is the next seed. The best time lasts only through retries, and nothing is saved.
 - The finish draws the bear's path where it went, over the ice as it ended. Cracks in a plate that
   has drifted have gone with the plate.
+- A break in a plate that has drifted becomes open sea, at the finish too. The close-up shows it as
+  water, and the whole map may leave it out.
 - On the finish's whole map, a pixel stands for a square of cells. It shows a swim first, then the
   path, then any break: as darker ice, or with few colors as a blank. Cracks that didn't break
   through may show only in the close-up.
