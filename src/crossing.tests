@@ -54,6 +54,53 @@ test "each fall counts as one swim, however long it lasts" {
   expect crossing.plunges().map(plunge => plunge.x / 10) == [2, 5]
 }
 
+// Runs off the shore into 10 columns of open water, with whole ice beyond them from column 24.
+fn swim_toward(thickness: ice.Thickness) -> Crossing {
+  sheet = Sheet.new(at => match at.x {
+    0..14 => :shore
+    14..24 => :sea
+    24..304 => ice.new_ice(thickness)
+    else => :pack
+  })
+
+  var crossing = Crossing.new(sheet, terrain.start)
+  crossing.switch_to(:run)
+  while not crossing.bear.is_in_water() { crossing.tick() }
+  crossing
+}
+
+fn Crossing.wait_until_out(edit self) {
+  while @bear.is_in_water() and @outcome is none { @tick() }
+}
+
+test "a swimmer climbs onto gray ice, and stays out" {
+  var crossing = swim_toward(each(39, 45, 54))
+  crossing.wait_until_out()
+  expect crossing.bear.center().x < 32 and crossing.bear.stance is :sprawling
+  crossing.wait(40)
+  expect not crossing.bear.is_in_water() and crossing.plunges().size == 1
+}
+
+test "a swimmer climbs onto the thinnest gray ice at a slant" {
+  var crossing = swim_toward(39)
+  while crossing.time() < 3s { crossing.tick() }
+  crossing.steer(each(Heading.north_east, Heading.south_east))
+  crossing.wait_until_out()
+  expect crossing.bear.center().x < 32 and crossing.bear.stance is :sprawling
+}
+
+test "a swimmer is out on blue ice by 8.55 s" {
+  var crossing = swim_toward(70)
+  crossing.wait_until_out()
+  expect crossing.time() <= 8550ms
+}
+
+test "a swimmer doesn't climb onto nearly black ice" {
+  var crossing = swim_toward(38)
+  crossing.wait_until_out()
+  expect crossing.time() > 30s
+}
+
 test "a slide in the corner of the shore isn't a swim" {
   var crossing = Crossing.new(terrain.generate(7), terrain.start)
   crossing.switch_to(:run)
