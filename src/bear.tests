@@ -237,6 +237,88 @@ test "a swimmer climbs out once 22 cells would bear it" {
   expect (bear.stance is :sprawling) == climbs_out
 }
 
+// A swim toward a straight edge of ice, which faces the bear or is an eighth of a circle off that.
+// The bear starts `tenths` of a cell off the grid.
+data Approach { heading: Heading, slant: Slant, tenths: (Tenths, Tenths) = (0, 0) }
+
+type Slant = Int where -1 <= it <= 1
+type Tenths = Int where 0 <= it <= 9
+type GrayThickness = Int where 39 <= it <= 54
+
+// How many cells past the edge this one is.
+fn Approach.depth(self, at: Point) -> F64 {
+  inward = @heading.turned(@slant).step
+  F64((at.x - start.x) * inward.x + (at.y - start.y) * inward.y)
+    / motion.position_of(inward).length()
+}
+
+fn Approach.sheet(self, ice_at: fn(Point) -> ice.Cell) -> Sheet {
+  Sheet.new(at => if @depth(at) < 0.0 { :sea } else { ice_at(at) })
+}
+
+// Returns the bear as soon as it's out of the water, or else 8 cells past the edge.
+fn Approach.swim(self, edit sheet: Sheet) -> Bear {
+  position = motion.position_of(start)
+    - motion.position_of(@heading.step) * 8.0
+    + motion.position_of(Point { x: @tenths.0, y: @tenths.1 }) / 10.0
+  var bear = Bear { motion: Motion { position }, heading: @heading, stance: :swimming }
+  while bear.is_in_water() and @depth(bear.center()) < 8.0 {
+    bear.go(edit sheet, 1)
+    loads = bear.loads(sheet)
+    expect loads.sum(load => load.grams) == 450_000
+    expect loads.map(load => load.at) == bear.touched(sheet)
+  }
+
+  bear
+}
+
+// The bear has to come out sprawling, and crawl on for 5 s, and leave no mark on the ice.
+fn Approach.expect_safe_climb(self, ice_at: fn(Point) -> ice.Cell) {
+  fresh = @sheet(ice_at)
+  var sheet = copy fresh
+  var bear = @swim(edit sheet)
+  expect @depth(bear.center()) < 8.0 and bear.stance is :sprawling
+  bear.go(edit sheet, 100)
+  is_unmarked = sheet == fresh
+  expect bear.stance is :sprawling and is_unmarked
+}
+
+test "from any heading, a swimmer climbs onto ice exactly when that bears a sprawl" {
+  approach = Approach { heading: each(Heading.all), slant: each(-1, 0, 1) }
+  thickness = each(1, 20, 38, 39, 40, 42, 45, 46, 54, 55, 90, 250)
+  if thickness >= 39 {
+    approach.expect_safe_climb(_ => ice.new_ice(thickness))
+  } else {
+    var sheet = approach.sheet(_ => ice.new_ice(thickness))
+    expect approach.swim(edit sheet).is_in_water()
+  }
+}
+
+test "gray ice takes a swimmer however its thickness varies" (
+  approach: Approach,
+  rim: GrayThickness,
+  inside: GrayThickness,
+  rim_width: Tenths,
+) {
+  approach.expect_safe_climb(at => {
+    ice.new_ice(if approach.depth(at) < F64(rim_width) { rim } else { inside })
+  })
+}
+
+test "a thick rim doesn't lure a swimmer out too soon for the thinnest gray ice" {
+  approach = Approach { heading: each(Heading.east, Heading.north_east), slant: each(-1, 0, 1) }
+  rim_width = F64(each(3..8))
+  approach.expect_safe_climb(
+    at => ice.new_ice(if approach.depth(at) < rim_width { 54 } else { 39 })
+  )
+}
+
+test "cracked ice takes a swimmer just as whole ice of its strength does" (approach: Approach) {
+  approach.expect_safe_climb(_ => :ice(ice.Ice { thickness: 200, strength: 15_000 }))
+  var sheet = approach.sheet(_ => :ice(ice.Ice { thickness: 200, strength: 14_999 }))
+  expect approach.swim(edit sheet).is_in_water()
+}
+
 test "where there's no water, no bear falls in, and a swimmer climbs out" {
   land = Sheet.new(_ => :shore)
   (stance, gait) = (each(Stance.sprawling, Stance.swimming), each(Gait.all))
