@@ -1,9 +1,7 @@
 # Notes
 
 ## Open questions
-- **Should a swimmer be able to climb onto gray ice?** It mostly can't, though gray ice bears a
-  sprawl and the screen says "Swim to ice that will bear you". The swimmer's own weight breaks it
-  first. Spreading that weight as a sprawl does would let it, and make swims cheaper.
+None.
 
 ## Rules that must always hold
 1. The bear's whole weight is always divided among the cells it touches, also while it climbs out.
@@ -19,14 +17,18 @@
 - The wind's pull is a load, and cracks ice by the same rule as the bear's weight.
 - Cells connect along their sides. Ice that meets only at a corner doesn't connect.
 - A paw or a flank that's over water bears nothing, so the rest bears more. A swimmer's weight is on
-  the cells that it floats in, and breaks any thin ice among them. A floundering bear puts it all on
+  the cells that it floats in, and breaks nearly black ice among them. A floundering bear puts it all on
   up to 4 solid cells among those, which widens the hole.
 - A running bear falls in when both paws lose their footing, and one that's lying down when fewer
   than 6 cells hold it. Each fall is one swim, and begins with 1.5 s of floundering.
 - When the last cell under the bear has just broken, the status line says "no footing". The bear falls
   in at the next tick, unless a new stride or another gait finds ice.
-- A swimmer goes at half speed while there's ice in its way. It climbs out once 22 cells of a sprawl
-  would bear it.
+- A swimmer goes at half speed while there's ice in its way. It climbs out, sprawling, once 22 or more
+  cells of a sprawl would bear it between them. So from any heading, it gets onto ice that bears a
+  sprawl and is wide enough to lie on before its center is 8 cells past the edge.
+- Over ice that bears a sprawl but not a slide, such as gray, a swimmer spreads its limbs, and weighs
+  on the 30 cells of a sprawl, water and all. It then doesn't come out until one more cell forward
+  would put no more of it on ice that bears it.
 - Where the map's edge leaves a bear fewer than the 6 cells that it needs to lie on, or the 22 to
   climb out on, all that are left will do.
 - A bear that gets up to run finishes its first stride, 0.25 s, before it can change its gait.

@@ -33,7 +33,7 @@ The bear weighs 450 kg. Running puts that on 2 paws, sliding on 15 cells of bell
 | Purple | It's cracked, and bears less than it did |
 
 A bear that falls in flounders, swims until it finds ice that will bear it, and climbs out sprawling.
-Make for blue ice or better, since a swimmer breaks through most gray ice.
+Gray ice or better will do.
 
 ## What's proved
 **The bear's weight**
@@ -76,7 +76,8 @@ Make for blue ice or better, since a swimmer breaks through most gray ice.
 - That the deadline is at 70 s, the best time, and what the finish's screen shows, are only tested.
 
 ## What's only tested
-- The bear's speeds, and when it falls in and climbs out.
+- The bear's speeds, and when it falls in and climbs out. The tests send a swimmer at even, uneven and
+  cracked ice from every heading, and check that gray ice takes it without a crack.
 - Growing cracks, gusts and the gale, both alone and as part of a crossing.
 - The keys and the screens. The tests read a frame back, name its colors as the table above does, and
   compare its pixels with the ice and the trail. They name each shade on a 256-color terminal too.

@@ -3,10 +3,10 @@ part proofs/paws
 
 import ./grid { Point }
 import ./heading { Heading }
-import ./ice { Load, Sheet }
+import ./ice { Cell, Load, Sheet }
 import ./motion { Motion, Pace, Vector }
 import ./pose { Pose }
-import ./weight { bear_weight }
+import ./weight { bear_weight, slide_load, sprawl_load }
 
 // What the player can ask for.
 pub type Gait = run | slide | sprawl
@@ -18,8 +18,15 @@ pub type Gait = run | slide | sprawl
 // Otherwise a player could gain speed on any ice, with steps too brief to break it.
 pub data Stride { paws: [Point; 2], ticks: Size, leads_left: Bool, next_gait: Gait? }
 
-// A bear that falls in flounders for a while before it can swim.
-pub type Stance = running(Stride) | sliding | sprawling | floundering(ticks: Size) | swimming
+// A bear that falls in flounders for a while before it can swim. One that's `climbing` is still in
+// the water, but has spread its limbs.
+pub type Stance =
+  | running(Stride)
+  | sliding
+  | sprawling
+  | floundering(ticks: Size)
+  | swimming
+  | climbing
 
 const stride_ticks = 5
 const flounder_ticks = 30
@@ -33,8 +40,8 @@ const least_footing = 6
 // A floundering bear claws at this many cells at a time, which widens the hole.
 const clawed_cells = 4
 
-// A swimmer climbs out once this many cells would bear it. They're far more than `least_footing`,
-// so that it doesn't fall straight back in.
+// A swimmer climbs out once this many cells, or more, would bear it between them. They're far more
+// than `least_footing`, so that it doesn't fall straight back in.
 const haul_out_cells = 22
 
 pub type Bear {
@@ -74,10 +81,11 @@ pub fn Bear.pose(self) -> Pose {
     :sliding => :belly
     :sprawling => :spread
     :floundering(_) | :swimming => :afloat
+    :climbing => :climbing
   }
 }
 
-pub fn Bear.is_in_water(self) -> Bool { @stance is :floundering(_) | :swimming }
+pub fn Bear.is_in_water(self) -> Bool { @stance is :floundering(_) | :swimming | :climbing }
 
 pub fn Bear.turn_toward(edit self, goal: Heading) { @heading = @heading.toward(goal) }
 
@@ -130,9 +138,11 @@ pub fn Bear.advance(edit self, sheet: Sheet) {
     :sliding => if @motion.speed < slowest_slide { @stance = :sprawling }
     :sprawling => {}
     :floundering(ticks) => {
-      @stance = if ticks + 1 < flounder_ticks { :floundering(ticks + 1) } else { :swimming }
+      @stance = if ticks + 1 < flounder_ticks { :floundering(ticks + 1) } else { @stroke(sheet) }
     }
-    :swimming => if @can_haul_out(sheet) { @stance = :sprawling }
+    :swimming | :climbing => {
+      @stance = if @can_haul_out(sheet) { :sprawling } else { @stroke(sheet) }
+    }
   }
 
   if @has_lost_footing(sheet) { @stance = :floundering(0) }
@@ -144,14 +154,43 @@ fn Bear.has_lost_footing(self, sheet: Sheet) -> Bool {
     :sliding | :sprawling => {
       @footing(sheet).size < cells_needed(least_footing, @pose().underside(@heading, @center()))
     }
-    :floundering(_) | :swimming => false
+    :floundering(_) | :swimming | :climbing => false
   }
+}
+
+// What's under a swimmer's trunk, whether or not it has spread its limbs.
+fn Bear.cells_afloat(self, sheet: Sheet) -> List<Cell> {
+  Pose.afloat.underside(@heading, @center()).map(point => sheet.at(point))
+}
+
+// A swimmer weighs on each cell as a slide does, which cracks ice that bears only a sprawl.
+fn Bear.is_on_frail_ice(self, sheet: Sheet) -> Bool {
+  @cells_afloat(sheet).any(cell => cell.can_bear(sprawl_load) and not cell.can_bear(slide_load))
+}
+
+// A swimmer spreads its limbs on frail ice, so that it doesn't break its own way out.
+fn Bear.stroke(self, sheet: Sheet) -> Stance {
+  if @is_on_frail_ice(sheet) { :climbing } else { :swimming }
 }
 
 fn Bear.can_haul_out(self, sheet: Sheet) -> Bool {
   reach = Pose.spread.underside(@heading, @center())
-  needed = cells_needed(haul_out_cells, reach)
-  reach.count(point => sheet.at(point).can_bear(bear_weight.ceil_div(needed))) >= needed
+  further = reach.map(point => point.plus(@heading.step))
+
+  // Frail ice has nothing to spare for a limb that still hangs over water.
+  can_gain_footing =
+    count_bearing(further, sprawl_load, sheet) > count_bearing(reach, sprawl_load, sheet)
+  if can_gain_footing and @is_on_frail_ice(sheet) { return false }
+
+  for cells in cells_needed(haul_out_cells, reach)..=reach.size {
+    if count_bearing(reach, bear_weight.ceil_div(cells), sheet) >= cells { return true }
+  }
+
+  false
+}
+
+fn count_bearing(points: [Point], grams: Int, sheet: Sheet) -> Int {
+  points.count(point => sheet.at(point).can_bear(grams))
 }
 
 // At the edge of the map a body may lie on fewer cells than it usually needs, and then all of those
@@ -166,10 +205,8 @@ fn Bear.pace(self, sheet: Sheet) -> Pace {
     :sliding => :slide
     :sprawling => :sprawl
     :floundering(_) => :still
-    :swimming => if @touched(sheet).any(point => sheet.at(point).is_solid()) {
-      :climb
-    } else {
-      :swim
+    :swimming | :climbing => {
+      if @cells_afloat(sheet).any(cell => cell.is_solid()) { :climb } else { :swim }
     }
   }
 }
@@ -205,7 +242,7 @@ fn Bear.footing(self, sheet: Sheet) -> List<Point> {
     :running(stride) => solid_among(stride.paws, sheet)
     :sliding | :sprawling => solid_among(underside, sheet)
     :floundering(_) => copy solid_among(underside, sheet).first_items(clawed_cells)
-    :swimming => []
+    :swimming | :climbing => []
   }
 }
 
@@ -242,7 +279,7 @@ pub fn Bear.touched(self, sheet: Sheet) -> List<Point> {
     }
   }
 
-  claim if @stance is :swimming { result == @contacts() }
+  claim if @stance is :swimming | :climbing { result == @contacts() }
   claim if @stance is :floundering(_) {
     every point in result { @contacts().has(point) }
   }
@@ -257,7 +294,8 @@ pub fn Bear.touched(self, sheet: Sheet) -> List<Point> {
 
   proof paws_are_near(self)
   footing = @footing(sheet)
-  if footing.is_empty() { Pose.afloat.underside(@heading, @center()) } else { footing }
+  floating = if @stance is :climbing { Pose.climbing } else { Pose.afloat }
+  if footing.is_empty() { floating.underside(@heading, @center()) } else { footing }
 }
 
 pub fn Bear.loads(self, sheet: Sheet) -> List<Load> {

@@ -230,8 +230,26 @@ test "ice that's in its way halves a swimmer's speed" {
   expect bear.center().x == start.x + 6
 }
 
-test "a swimmer climbs out once 22 cells would bear it" {
-  (count, thickness, climbs_out) = each((22, 46, true), (21, 250, false), (30, 45, false))
+test "a swimmer spreads its weight over 30 cells on gray ice, and on no other" {
+  (thickness, cells) = each((38, 15), (39, 30), (54, 30), (55, 15))
+  sheet = Sheet.new(point => if point.x > start.x { ice.new_ice(thickness) } else { :sea })
+  var bear = in_water(each(Stance.floundering(flounder_ticks - 1), :swimming, :climbing))
+  bear.advance(sheet)
+  expect bear.is_in_water()
+  expect bear.loads(sheet).map(load => load.grams) == List.filled(cells, 450_000 / cells)
+}
+
+test "a swimmer climbs out once 22 cells or more would bear it between them" {
+  (count, thickness, climbs_out) = each(
+    (22, 46, true),
+    (21, 250, false),
+    (22, 45, false),
+    (23, 45, true),
+    (29, 39, false),
+    (30, 39, true),
+    (30, 38, false),
+  )
+
   var bear = in_water(:swimming)
   bear.advance(ice_under_sprawl(count, thickness))
   expect (bear.stance is :sprawling) == climbs_out

@@ -52,7 +52,7 @@ pub fn Crossing.time(self) -> Duration {
   tick_length * @trail.size
 }
 
-spec fn ends_wet(trail: [Footprint]) -> Bool { trail.last() is some(last) and last.pose is :afloat }
+spec fn ends_wet(trail: [Footprint]) -> Bool { trail.last() is some(last) and last.pose.is_wet() }
 
 spec fn falls_in(trail: [Footprint]) -> [Point] {
   last = trail.last() else return []
@@ -72,7 +72,7 @@ pub fn Crossing.plunges(self) -> List<Point> {
   for done, footprint in @trail {
     invariant places == falls_in(@trail[..done]) and was_wet == ends_wet(@trail[..done])
 
-    is_wet = footprint.pose is :afloat
+    is_wet = footprint.pose.is_wet()
     if is_wet and not was_wet { places.push(footprint.at) }
     was_wet = is_wet
   }

@@ -15,10 +15,11 @@ table headline(outcome: Outcome) -> Run {
 }
 
 table trail_paint(pose: Pose) -> Paint {
-  :upright => :ran
-  :belly   => :slid
-  :spread  => :crept
-  :afloat  => :swam
+  :upright  => :ran
+  :belly    => :slid
+  :spread   => :crept
+  :afloat   => :swam
+  :climbing => :swam
 }
 
 // `viewed` is the footprint that the close-up shows.

@@ -98,17 +98,19 @@ test "the trail has the color that the legend gives to what the bear did there" 
 }
 
 table look_of_pose(pose: Pose) -> Look {
-  :upright => :orange
-  :belly   => :green
-  :spread  => :yellow
-  :afloat  => :red
+  :upright  => :orange
+  :belly    => :green
+  :spread   => :yellow
+  :afloat   => :red
+  :climbing => :red
 }
 
 // The last gait in each cell of the path, under a red cross for each fall.
 fn trail_looks(crossing: Crossing) -> Map<Point, Look> {
   var looks = Map.of(crossing.trail, footprint => (footprint.at, look_of_pose(footprint.pose)))
   for tick, footprint in crossing.trail {
-    if footprint.pose is :afloat and (tick == 0 or crossing.trail[tick - 1].pose is not :afloat) {
+    was_dry = tick == 0 or look_of_pose(crossing.trail[tick - 1].pose) is not :red
+    if was_dry and look_of_pose(footprint.pose) is :red {
       for step in block(Point { x: -2, y: -2 }, 5) {
         if step.x.abs() == step.y.abs() { looks[footprint.at.plus(step)] = :red }
       }

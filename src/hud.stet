@@ -21,6 +21,7 @@ table stance_word(stance: Stance) -> Str {
   :sprawling      => "SPRAWL"
   :floundering(_) => "SPLASH"
   :swimming       => "SWIM"
+  :climbing       => "SWIM"
 }
 
 // Every time is a whole number of ticks, so two decimal places show it exactly.

@@ -3,7 +3,9 @@
 import ./grid { Point }
 import ./heading { Heading }
 
-pub type Pose = upright | belly | spread | afloat
+pub type Pose = upright | belly | spread | afloat | climbing
+
+pub fn Pose.is_wet(self) -> Bool { self is :afloat | :climbing }
 
 // A `contact` touches the ice, and a `submerged` part is in the water. The rest are held clear.
 pub type Part = contact | submerged | fur | ear | nose
@@ -71,6 +73,9 @@ const afloat_drawing = """
   ...........  ...........
   """
 
+// A bear that's climbing out is wet, but already lies as a sprawl does.
+const climbing_drawing = spread_drawing.replace("#", "~")
+
 table part_drawn_as(letter: u8) -> Part? {
   '#'  => :contact
   '~'  => :submerged
@@ -101,6 +106,7 @@ const shapes: List<List<List<Mark>>> = [
   belly_drawing,
   spread_drawing,
   afloat_drawing,
+  climbing_drawing,
 ].map(drawing => Heading.all.map(heading => read_marks(drawing, heading)))
 
 pub fn Pose.marks(self, heading: Heading) -> [Mark] { shapes[Int(self)][Int(heading)] }
@@ -120,6 +126,7 @@ test "a pose spreads the load as widely whichever way the bear faces" {
   expect Pose.belly.underside(heading, center).size == 15
   expect Pose.afloat.underside(heading, center).size == 15
   expect Pose.spread.underside(heading, center).size == 30
+  expect Pose.climbing.underside(heading, center) == Pose.spread.underside(heading, center)
 }
 
 test "the nose points along the heading" {

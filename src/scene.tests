@@ -58,6 +58,17 @@ test "every cell is drawn in its true color, and in its true place around the be
   screens.check_scene(screens.pixels(frame.runs()), crossing)
 }
 
+test "a bear that's climbing out is drawn on every cell that it weighs on" {
+  sheet =
+    Sheet.new(at => if at.x < 164 { :sea } else if at.x < 300 { ice.new_ice(45) } else { :pack })
+  var crossing = Crossing.new(sheet, Point { x: 159, y: 32 })
+  for _ in 0..80 { crossing.tick() }
+  expect crossing.bear.stance is :climbing
+  var frame = Frame.new((80, 21))
+  draw(edit frame, :true_color, crossing)
+  screens.check_scene(screens.pixels(frame.runs()), crossing)
+}
+
 test "most of the view is ahead of the bear, and a splash hides only what's near it" {
   var crossing = Crossing.new(Sheet.new(_ => :sea), Point { x: 160, y: 32 })
   for _ in 0..each(1, 15, 30) { crossing.tick() }

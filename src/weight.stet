@@ -5,6 +5,10 @@ import ./ice { Load }
 // In grams.
 pub const bear_weight = 450_000
 
+// What a gait puts on one cell: a slide lies on 15, and a sprawl on 30.
+pub const slide_load = bear_weight / 15
+pub const sprawl_load = bear_weight / 30
+
 // Divides the whole weight among these cells, evenly to within a gram.
 pub fn divided_among(cells: [Point]) -> List<Load> {
   require cells.size > 0
