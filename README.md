@@ -30,7 +30,15 @@ The bear weighs 450 kg. Running puts that on 2 paws, sliding on 15 cells of bell
 | Blue | A slide |
 | Gray | A sprawl. A fast slide gets over most of it |
 | Nearly black | Nothing for long |
-| Purple | It's cracked, and bears less than it did |
+
+Purple ice is cracked, and its shade says what it still bears unharmed.
+
+| Purple | With few colors | Strength left | What it bears |
+|-|-|-|-|
+| Lightest | `&` | 225 kg or more | A run |
+| Light | `%` | 30 kg or more | A slide |
+| Dark | `x` | 15 kg or more | A sprawl |
+| Darkest | `:` | Less | Nothing |
 
 A bear that falls in flounders, swims until it finds ice that will bear it, and climbs out sprawling.
 Gray ice or better will do.
@@ -64,6 +72,7 @@ Gray ice or better will do.
 **Color**
 - Whole ice gets the paint for running, sliding or sprawling by whether it bears the weight spread
   over 2, 15 or 30 cells. Exactly the cracked ice is painted as cracked, and water and land as such.
+- Cracked ice gets one of four paints by the strength that it has left, as in the table above.
 - The color of each paint, where a cell is drawn, the legend, the line between pale blue and blue,
   and that pale blue ice holds a runner, are only tested.
 

@@ -67,7 +67,7 @@ pub fn show(
     (:slid, "slid"),
     (:crept, "sprawled"),
     (:swam, "swam"),
-    (:crack, "cracked"),
+    (:cracked_sprawl, "cracked"),
     (:gap, "broken"),
   ])
 }

@@ -4,29 +4,34 @@ import extra/tui { Color, Frame, Run, Style }
 
 // A terminal with few colors or none shows `glyph` in the `basic` color. Then there's one glyph for
 // two pixels, and the paint that's lower in this table wins. So the ground goes from the safest to
-// the least safe, and a character never promises more than either of its cells will bear.
+// the least safe, and a character never promises more than either of its cells will bear. Cracked
+// ice is named for the hardest gait that it still bears, and follows the whole ice that bears that.
 //
-// A 256-color terminal rounds a dull color to a gray, which is the color of frail ice.
-pub table Paint | rgb: (u8, u8, u8) | glyph: Str | basic: Color {
-  pack          | (244, 244, 255)   | "^"        | :white
-  shore         | (150, 136, 100)   | "#"        | :green
-  thick         | (226, 238, 246)   | "█"        | :white
-  firm          | (160, 204, 220)   | "▓"        | :white
-  thin          | (84, 146, 176)    | "▒"        | :cyan
-  frail         | (76, 89, 104)     | "░"        | :cyan
-  skim          | (44, 48, 56)      | "."        | :cyan
-  crack         | (146, 76, 196)    | "x"        | :magenta
-  sea           | (4, 20, 72)       | "~"        | :blue
-  gap           | (2, 16, 64)       | " "        | :blue
-  foam          | (190, 225, 255)   | "*"        | :white
-  wet           | (160, 160, 136)   | "o"        | :yellow
-  fur           | (250, 230, 176)   | "@"        | :yellow
-  paw           | (190, 150, 96)    | "o"        | :yellow
-  nose          | (0, 0, 0)         | "•"        | :yellow
-  ran           | (255, 140, 0)     | "R"        | :yellow
-  slid          | (30, 200, 90)     | "="        | :green
-  crept         | (255, 225, 40)    | "+"        | :yellow
-  swam          | (255, 40, 80)     | "W"        | :red
+// A 256-color terminal rounds a dull color to a gray, which is the color of frail ice. The purples
+// are among its own colors, so it shows them as they are.
+pub table Paint  | rgb: (u8, u8, u8) | glyph: Str | basic: Color {
+  pack           | (244, 244, 255)   | "^"        | :white
+  shore          | (150, 136, 100)   | "#"        | :green
+  thick          | (226, 238, 246)   | "█"        | :white
+  cracked_run    | (215, 175, 255)   | "&"        | :magenta
+  firm           | (160, 204, 220)   | "▓"        | :white
+  thin           | (84, 146, 176)    | "▒"        | :cyan
+  cracked_slide  | (175, 95, 255)    | "%"        | :magenta
+  frail          | (76, 89, 104)     | "░"        | :cyan
+  cracked_sprawl | (135, 0, 215)     | "x"        | :magenta
+  skim           | (44, 48, 56)      | "."        | :cyan
+  cracked_swim   | (95, 0, 135)      | ":"        | :magenta
+  sea            | (4, 20, 72)       | "~"        | :blue
+  gap            | (2, 16, 64)       | " "        | :blue
+  foam           | (190, 225, 255)   | "*"        | :white
+  wet            | (160, 160, 136)   | "o"        | :yellow
+  fur            | (250, 230, 176)   | "@"        | :yellow
+  paw            | (190, 150, 96)    | "o"        | :yellow
+  nose           | (0, 0, 0)         | "•"        | :yellow
+  ran            | (255, 140, 0)     | "R"        | :yellow
+  slid           | (30, 200, 90)     | "="        | :green
+  crept          | (255, 225, 40)    | "+"        | :yellow
+  swam           | (255, 40, 80)     | "W"        | :red
 }
 
 // `light` is a percentage of the paint's own brightness.
@@ -80,11 +85,21 @@ test "a character shows the upper pixel in front, and the lower one behind" {
 }
 
 test "with few colors, each grade has its own glyph and a crack isn't hidden" {
-  var frame = Frame.new((6, 1))
-  paints: [Paint; 6] = [:thick, :firm, :thin, :frail, :skim, :crack]
+  var frame = Frame.new((9, 1))
+  paints: [Paint; 9] = [
+    :thick,
+    :firm,
+    :thin,
+    :frail,
+    :skim,
+    :cracked_run,
+    :cracked_slide,
+    :cracked_sprawl,
+    :cracked_swim,
+  ]
   fill(edit frame, each(ColorSupport.ansi16, ColorSupport.no_color), (x, y) => Pixel {
     paint: if y == 0 { :thick } else { paints[x] },
   })
 
-  expect frame.text().trim() == "█▓▒░.x"
+  expect frame.text().trim() == "█▓▒░.&%x:"
 }

@@ -10,7 +10,7 @@ import ./ice { Cell, Ice, full_strength }
 import ./motion
 import ./picture { Paint, Pixel }
 import ./pose { Part }
-import ./weight { bear_weight }
+import ./weight { bear_weight, run_load, slide_load, sprawl_load }
 
 pub table paint_of(grade: Grade) -> Paint {
   :thick => :thick
@@ -20,11 +20,15 @@ pub table paint_of(grade: Grade) -> Paint {
   :skim  => :skim
 }
 
-// Within its grade, thicker ice is a little lighter. A crack darkens as it deepens.
+fn cracked_paint(strength: Size) -> Paint {
+  if strength >= run_load { return :cracked_run }
+  if strength >= slide_load { return :cracked_slide }
+  if strength >= sprawl_load { :cracked_sprawl } else { :cracked_swim }
+}
+
+// Within its grade, thicker ice is a little lighter.
 fn ice_pixel(ice: Ice) -> Pixel {
-  if ice.is_cracked() {
-    return Pixel { paint: :crack, light: 60 + ice.strength * 4 / full_strength(ice.thickness) * 20 }
-  }
+  if ice.is_cracked() { return Pixel { paint: cracked_paint(ice.strength) } }
 
   ice_grade = grade.grade_of(ice.thickness)
   steps_above = (ice.thickness - ice_grade.thinnest) * 8 / max(ice_grade.thinnest, 39)
@@ -39,9 +43,15 @@ pub fn cell_pixel(cell: Cell, at: Point, ticks: Int) -> Pixel {
   claim (result.paint is :gap | :sea) == not cell.is_solid()
   claim (result.paint is :shore | :pack) == cell.is_land()
 
-  // Cracked ice makes no promise. Whole ice is painted for the hardest gait that it bears unharmed.
-  claim (result.paint is :crack)
+  // Ice is painted as cracked or as whole, and for the hardest gait that it bears unharmed.
+  claim (result.paint is :cracked_run | :cracked_slide | :cracked_sprawl | :cracked_swim)
     == (cell is :ice(ice) and ice.strength < full_strength(ice.thickness))
+  claim if cell is :ice(ice) and ice.strength < full_strength(ice.thickness) {
+    (result.paint is :cracked_run) == cell.can_bear(225_000)
+      and (result.paint is :cracked_run | :cracked_slide) == cell.can_bear(30_000)
+      and (result.paint is :cracked_swim) == not cell.can_bear(15_000)
+  }
+
   claim if cell is :ice(ice) and ice.strength == full_strength(ice.thickness) {
     (result.paint is :thick) == cell.can_bear(bear_weight / 2)
       and (result.paint is :thick | :firm | :thin) == cell.can_bear(bear_weight / 15)

@@ -1,6 +1,6 @@
 import ./bear { Gait }
 import ./ice { Sheet }
-import ./screens { look_of, true_look }
+import ./screens { Shade, look_of, true_look }
 
 const origin = Point { x: 0, y: 0 }
 
@@ -9,7 +9,29 @@ test "ice has its grade's color until it cracks, and then it never does" (
 ) {
   whole = Ice { thickness, strength: full_strength(thickness) }
   expect cell_pixel(:ice(whole), origin, 0).paint == paint_of(grade.grade_of(thickness))
-  expect cell_pixel(:ice(Ice { ..whole, strength: whole.strength - 1 }), origin, 0).paint is :crack
+  expect cell_pixel(
+    :ice(Ice { ..whole, strength: whole.strength - 1 }),
+    origin,
+    0,
+  ).paint is :cracked_run | :cracked_slide | :cracked_sprawl | :cracked_swim
+}
+
+fn left_with(thickness: ice.Thickness, strength: Size) -> Cell { :ice(Ice { thickness, strength }) }
+
+test "a crack's shade says what it still bears, and not what share is left" {
+  (cell, shade) = each<(Cell, Shade)>(
+    (left_with(200, 240_000), :lightest),
+    (left_with(45, 12_150), :darkest),
+    (left_with(200, 225_000), :lightest),
+    (left_with(200, 224_999), :light),
+    (left_with(200, 30_000), :light),
+    (left_with(200, 29_999), :dark),
+    (left_with(200, 15_000), :dark),
+    (left_with(200, 14_999), :darkest),
+  )
+
+  expect look_of(cell_pixel(cell, origin, 0).color()) == :purple(shade)
+  expect look_of(shown_in_256_colors([cell])[0]) == :purple(shade)
 }
 
 test "thicker ice is never darker" {
@@ -41,11 +63,14 @@ const samples: List<Cell> = [
   :pack,
   :shore,
   ice.new_ice(200),
+  left_with(200, 240_000),
   ice.new_ice(120),
   ice.new_ice(70),
+  left_with(120, 60_000),
   ice.new_ice(45),
+  left_with(120, 20_000),
   ice.new_ice(20),
-  cracked(120, 50),
+  left_with(45, 12_150),
   :sea,
   :gap,
 ]
@@ -120,6 +145,13 @@ test "ice of each color bears what README.md says it does" {
   }
 }
 
+test "cracked ice of each shade bears what README.md says it does" {
+  cell = left_with(250, each(1, 14_999, 15_000, 29_999, 30_000, 224_999, 225_000, 624_999))
+  :purple(shade) = look_of(cell_pixel(cell, origin, 0).color()) else panic("a crack is purple")
+  unharmed_by = Gait.all.map(gait => fate_on(cell, gait) is :no_mark)
+  expect unharmed_by == [shade is :lightest, shade is :lightest | :light, shade is not :darkest]
+}
+
 // Every thickness, cracks of every depth, and enough land and water to show all of their textures.
 fn all_kinds_of_cell() -> List<Cell> {
   List.filled_by(250, index => ice.new_ice(index + 1))
@@ -168,13 +200,40 @@ test "a 256-color terminal shows no two kinds of ice, or ice and water, in the s
   }
 }
 
-test "with few colors, a character shows the less safe of its two cells" {
-  glyphs = ["^", "#", "█", "▓", "▒", "░", ".", "x", "~", ""]
-  (upper, lower) = (each(0..10), each(0..10))
-  var frame = Frame.new((1, 1))
-  picture.fill(edit frame, :no_color, (_, y) => {
-    cell_pixel(samples[if y == 0 { upper } else { lower }], origin, 0)
-  })
+test "each purple is easy to tell from the others, and from any other cell" {
+  cells = all_kinds_of_cell()
+  shown = each(
+    List.filled_by(cells.size, x => cell_pixel(cells[x], Point { x, y: 0 }, 0).color()),
+    shown_in_256_colors(cells),
+  )
 
-  expect frame.text().trim() == glyphs[max(upper, lower)]
+  looks = Map.of_pairs(List.filled_by(cells.size, x => (shown[x], true_look(cells[x]))))
+  expect looks.values().count(look => look is :purple(_)) == 4
+  for purple, look in looks {
+    if look is not :purple(_) { continue }
+    for other in looks.keys() {
+      expect other == purple or screens.difference(purple, other) > 0.1
+    }
+  }
+}
+
+fn glyph_for(upper: Cell, lower: Cell) -> Text {
+  var frame = Frame.new((1, 1))
+  picture.fill(
+    edit frame,
+    :no_color,
+    (_, y) => cell_pixel(if y == 0 { upper } else { lower }, origin, 0),
+  )
+  frame.text().trim()
+}
+
+test "with few colors, a character shows the less safe of its two cells" {
+  glyphs = ["^", "#", "█", "&", "▓", "▒", "%", "░", "x", ".", ":", "~", ""]
+  (upper, lower) = (each(0..13), each(0..13))
+  expect glyph_for(samples[upper], samples[lower]) == glyphs[max(upper, lower)]
+}
+
+test "with few colors, a crack that bears a slide hides blue ice, but not gray" {
+  expect glyph_for(left_with(200, 60_000), ice.new_ice(70)) == "%"
+  expect glyph_for(left_with(200, 60_000), ice.new_ice(45)) == "░"
 }

@@ -1,9 +1,12 @@
 // Reads a frame back as a player sees it. The colors are named as README.md names them, and nothing
 // here comes from the paints or the grades, so a slip in those can't also be in what's expected.
+import colors
 import extra/tui { Color, Run }
 import ./crossing { Crossing }
 import ./grid { Point }
 import ./ice { Cell }
+
+pub type Shade = lightest | light | dark | darkest
 
 pub type Look =
   | white
@@ -11,7 +14,7 @@ pub type Look =
   | blue
   | gray
   | nearly_black
-  | purple
+  | purple(Shade)
   | navy
   | brown
   | black
@@ -33,7 +36,7 @@ pub fn look_of(color: Color) -> Look {
   }
 
   if red >= green > blue { return :brown }
-  if blue > red > green { return :purple }
+  if blue > red > green { return :purple(shade_of(red + green + blue)) }
   if not (blue > green > red) { return :other }
   if blue > 3 * green { return :navy }
   if blue - red > 50 {
@@ -43,18 +46,31 @@ pub fn look_of(color: Color) -> Look {
   if blue > 150 { :other } else if blue > 80 { :gray } else { :nearly_black }
 }
 
+table shade_of(red_green_and_blue: Int) -> Shade {
+  0..300   => :darkest
+  300..450 => :dark
+  450..600 => :light
+  else     => :lightest
+}
+
 // A 256-color terminal has 16 colors of its user's own, then 6 levels each of red, green and blue,
 // and then 24 grays.
-fn look_of_number(number: Int) -> Look {
-  if number < 16 { return :other }
-  if number >= 232 { return look_of_gray(8 + 10 * (number - 232)) }
+fn channels_of_number(number: Int) -> (Int, Int, Int) {
+  require 16 <= number < 256
 
+  gray = 8 + 10 * (number - 232)
+  if number >= 232 { return (gray, gray, gray) }
   levels = [0, 95, 135, 175, 215, 255]
   mix = number - 16
-  (red, green, blue) = (levels[mix / 36], levels[mix / 6 % 6], levels[mix % 6])
+  (levels[mix / 36], levels[mix / 6 % 6], levels[mix % 6])
+}
+
+fn look_of_number(number: Int) -> Look {
+  if number < 16 { return :other }
+  (red, green, blue) = channels_of_number(number)
   if red == green and green == blue { return look_of_gray(red) }
   if red >= green > blue { return :brown }
-  if blue > red > green { return :purple }
+  if blue > red > green { return :purple(shade_of(red + green + blue)) }
   if red + green == 0 { return :navy }
   if not (blue >= green > red) { return :other }
   if green > 205 { :pale_blue } else { :blue }
@@ -67,12 +83,32 @@ table look_of_gray(level: Int) -> Look {
   else      => :other
 }
 
+fn oklab_of(color: Color) -> (F64, F64, F64) {
+  if color is :rgb(red, green, blue) { return colors.rgb(red, green, blue).to_oklab() }
+  :numbered(number) = color else panic("it's one of the user's own colors")
+  (red, green, blue) = channels_of_number(Int(number))
+  colors.rgb(u8(red), u8(green), u8(blue)).to_oklab()
+}
+
+// How different two colors look. Black is 1 from white, and the eye can just see about 0.02.
+pub fn difference(a: Color, b: Color) -> F64 {
+  (first, second) = (oklab_of(a), oklab_of(b))
+  (
+    (first.0 - second.0).powi(2) + (first.1 - second.1).powi(2) + (first.2 - second.2).powi(2)
+  ).sqrt()
+}
+
 pub fn true_look(cell: Cell) -> Look {
   match cell {
     :shore => :brown
     :pack => :white
     :gap | :sea => :navy
-    :ice(ice) if ice.strength < 10 * ice.thickness * ice.thickness => :purple
+    :ice(ice) if ice.strength < 10 * ice.thickness * ice.thickness => match ice.strength {
+      0..15_000 => :purple(:darkest)
+      15_000..30_000 => :purple(:dark)
+      30_000..225_000 => :purple(:light)
+      else => :purple(:lightest)
+    }
     :ice(ice) => match ice.strength {
       0..15_000 => :nearly_black
       15_000..30_000 => :gray

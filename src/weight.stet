@@ -5,7 +5,8 @@ import ./ice { Load }
 // In grams.
 pub const bear_weight = 450_000
 
-// What a gait puts on one cell: a slide lies on 15, and a sprawl on 30.
+// What a gait puts on one cell: a run stands on 2, a slide lies on 15, and a sprawl on 30.
+pub const run_load = bear_weight / 2
 pub const slide_load = bear_weight / 15
 pub const sprawl_load = bear_weight / 30
 
