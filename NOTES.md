@@ -48,7 +48,7 @@ None.
 - Cracked ice has four shades of purple, by the hardest gait that it still bears unharmed: a run with
   225 kg or more left, a slide with 30, a sprawl with 15, and otherwise nothing. The less it bears,
   the darker it is. The legend in play explains them, within 80 columns.
-- The bear's outline darkens the cells beside it, and a splash hides a few more.
+- The bear's outline darkens the cells beside it, unless they're cracked, and a splash hides a few more.
 - The colors are those of the terminal that the game draws on, wherever standard error goes.
 - With few colors, each shade of cracked ice has its own glyph, in magenta. One character stands for
   two cells. It shows water before any ice, and otherwise the cell that bears less by those four

@@ -143,8 +143,16 @@ pub fn draw(edit frame: Frame, palette: ColorSupport, crossing: Crossing) {
   shadow = shadow_of(crossing.bear)
   focus = crossing.bear.center().plus(Point { x: min(frame.columns / 5, 16), y: 0 })
   draw_around(edit frame, palette, focus, at => sprite.get(at) else {
-    ground = cell_pixel(crossing.sheet.at(at), at, ticks)
-    Pixel { ..ground, light: ground.light - (shadow.get(at) else 0) }
+    cell = crossing.sheet.at(at)
+    ground = cell_pixel(cell, at, ticks)
+
+    // A darker purple would say that the crack bears less than it does.
+    is_cracked = cell is :ice(ice) and ice.is_cracked()
+    if is_cracked {
+      ground
+    } else {
+      Pixel { ..ground, light: ground.light - (shadow.get(at) else 0) }
+    }
   })
 }
 

@@ -184,10 +184,11 @@ pub fn check_scene(picture: [List<Color>], crossing: Crossing) {
         y: step.1,
       })))
 
+      look = true_look(crossing.sheet.at(at))
       if body.has(at) {
         expect look_of(color) is :brown | :black
-      } else if not is_outline and color is not :usual {
-        expect look_of(color) == true_look(crossing.sheet.at(at))
+      } else if (not is_outline or look is :purple(_)) and color is not :usual {
+        expect look_of(color) == look
       }
     }
   }
