@@ -31,7 +31,8 @@ The bear weighs 450 kg. Running puts that on 2 paws, sliding on 15 cells of bell
 | Gray | A sprawl. A fast slide gets over most of it |
 | Nearly black | Nothing for long |
 
-Purple ice is cracked, and its shade says what it still bears unharmed.
+Purple ice is cracked, and its shade says what it still bears unharmed. The legend shows each shade
+beside the whole ice that bears the same gait.
 
 | Purple | With few colors | Strength left | What it bears |
 |-|-|-|-|

@@ -63,12 +63,12 @@ pub fn show(
   })
 
   hud.legend(palette, [
-    (:ran, "ran"),
-    (:slid, "slid"),
-    (:crept, "sprawled"),
-    (:swam, "swam"),
-    (:cracked_sprawl, "cracked"),
-    (:gap, "broken"),
+    ([:ran], "ran"),
+    ([:slid], "slid"),
+    ([:crept], "sprawled"),
+    ([:swam], "swam"),
+    ([:cracked_run, :cracked_slide, :cracked_sprawl, :cracked_swim], "cracked"),
+    ([:gap], "broken"),
   ])
 }
 

@@ -94,7 +94,13 @@ test "the trail has the color that the legend gives to what the bear did there" 
   rows = finish_frame(crossing, (80, 23)).runs()
   expect look_of(screens.pixels(rows[1..9])[30 / 4][x / 4]) == look
   expect screens.legend_entries(rows[22]).has((look, word))
-  expect screens.legend_entries(rows[22])[4..] == [(:purple(:dark), "cracked"), (:navy, "broken")]
+  expect screens.legend_entries(rows[22])[4..] == [
+    (:purple(:lightest), "cracked"),
+    (:purple(:light), "cracked"),
+    (:purple(:dark), "cracked"),
+    (:purple(:darkest), "cracked"),
+    (:navy, "broken"),
+  ]
 }
 
 table look_of_pose(pose: Pose) -> Look {
@@ -149,6 +155,7 @@ test "the close-up shows what cracked ice still bears" {
     (20_000, :dark),
     (12_150, :darkest),
   )
+
   cracked: Cell = :ice(ice.Ice { thickness: 200, strength })
   crossing = cross(at => if at.y < 24 { cracked } else { :shore }, _ => :run)
   close_up = screens.pixels(finish_frame(crossing, (80, 23)).runs()[10..22])

@@ -91,17 +91,32 @@ pub fn pause_notice() {
 
 fn gauge(filled: Int, size: Int) -> Text { "█".repeat(filled) + "·".repeat(size - filled) }
 
-pub fn legend(palette: ColorSupport, entries: [(Paint, Str)]) {
-  var runs = List<Run>()
-  for (paint, meaning) in entries {
-    runs.extend([Run { text: " " }, paint.swatch(palette), Run { text: " {meaning} " }])
+// Paints that mean the same are shown together, with slashes between them.
+pub fn legend(palette: ColorSupport, entries: [(List<Paint>, Str)], title: Str = "") {
+  var runs: List<Run> = [Run { text: title }]
+  for (paints, meaning) in entries {
+    for at, paint in paints {
+      runs.extend([Run { text: if at == 0 { " " } else { "/" } }, paint.swatch(palette)])
+    }
+
+    runs.push(Run { text: " {meaning} " })
   }
 
   ui.styled_text(runs, wraps: false)
 }
 
+// The cracked ice that the same advice goes for.
+table cracked_like(grade: Grade) -> List<Paint> {
+  :thick => [:cracked_run]
+  :firm  => []
+  :thin  => [:cracked_slide]
+  :frail => [:cracked_sprawl]
+  :skim  => [:cracked_swim]
+}
+
 pub fn ice_legend(palette: ColorSupport) {
-  legend(palette, Grade.all.map(grade => (scene.paint_of(grade), grade.advice)))
+  entries = Grade.all.map(grade => ([scene.paint_of(grade)] + cracked_like(grade), grade.advice))
+  legend(palette, entries, title: " whole/cracked")
 }
 
 pub fn key_line(keys: Str) { ui.label(" {keys}", style: muted) }

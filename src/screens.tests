@@ -137,12 +137,14 @@ pub fn pixels(rows: [List<Run>]) -> List<List<Color>> {
   all
 }
 
-// Returns the color of each swatch in a legend, and the words after it.
+// Returns the color of each swatch in a legend, and the words after it and any that it's joined to.
 pub fn legend_entries(runs: [Run]) -> List<(Look, Text)> {
   var entries = List<(Look, Text)>()
   for at, run in runs {
     if run.text == "██" {
-      entries.push((look_of(run.style.color), runs[at + 1].text.trim()))
+      words =
+        runs[at..].first_where(next => next.text.starts_with(" ")) else panic("it has no words")
+      entries.push((look_of(run.style.color), words.text.trim()))
     }
   }
 

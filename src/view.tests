@@ -119,18 +119,26 @@ test "the legend gives each color its own advice" {
   var player = Player()
   expect screens.legend_entries(player.look().runs()[22]) == [
     (:white, "run"),
+    (:purple(:lightest), "run"),
     (:pale_blue, "run, cracks"),
     (:blue, "slide"),
+    (:purple(:light), "slide"),
     (:gray, "sprawl"),
+    (:purple(:dark), "sprawl"),
     (:nearly_black, "swim"),
+    (:purple(:darkest), "swim"),
   ]
+
+  expect player.look().text().lines()[22]
+    == " whole/cracked ██/██ run  ██ run, cracks  ██/██ slide  ██/██ sprawl  ██/██ swim"
 }
 
 test "with few colors, the legend gives each glyph its own advice" {
   var app = App.new(1), session = ui.Session.new((80, 24))
   frame =
     session.render((edit provider) => with ui.View = edit provider { show(edit app, :ansi16) })
-  expect frame.text().lines()[22] == " ██ run  ▓▓ run, cracks  ▒▒ slide  ░░ sprawl  .. swim"
+  expect frame.text().lines()[22]
+    == " whole/cracked ██/&& run  ▓▓ run, cracks  ▒▒/%% slide  ░░/xx sprawl  ../:: swim"
 }
 
 test "r starts the same ice again, and n starts other ice" {
