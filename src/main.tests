@@ -2,6 +2,7 @@
 import sockets { FakeSignals }
 import system { FakeEnv, FakeLog, FakeStdin, FakeStdout }
 import unix { FakeTerminal }
+import extra/tui { Color, Run }
 
 with Env = FakeEnv.new(),
   Log = FakeLog.new(),
@@ -51,4 +52,32 @@ test "the water opens 70 seconds after the first move" {
   Stdin.after(quit_at, "q")
   expect main() == 0 and Stdout.out.contains("Ice 1.")
   expect Stdout.out.contains("The wind has opened the water.") == has_opened
+}
+
+// Runs on ice 7 for 6 s, and returns the rows of the picture that's then on the terminal.
+fn picture_of_a_run() -> List<List<Run>> {
+  Env.arguments = ["--seed", "7"]
+  Stdin.after(1s, " ")
+  Stdin.after(7s, "q")
+  expect main() == 0
+
+  (until_leaving_the_screen, _) = Stdout.out.cut_bytes("\x1b[?1049l")
+  var screen = tui.Pane.new(80, 24, 0)
+  _ = screen.push(until_leaving_the_screen)
+  copy screen.frame(0).runs()[1..22]
+}
+
+// The colors that any of these glyphs have.
+fn tints_of(glyphs: Str, picture: [List<Run>]) -> List<Color> {
+  runs = picture.flat_map(row => row).filter(run => run.text.chars.any(c => glyphs.contains("{c}")))
+  Set.of(runs.map(run => run.style.color)).keys()
+}
+
+test "on a 16-color terminal, cracks are magenta, the sea is blue and the bear is yellow" {
+  run_as_written()
+  Env.vars["TERM"] = "xterm"
+  picture = picture_of_a_run()
+  expect tints_of("&%x:", picture) == [:magenta]
+  expect tints_of("~", picture) == [:blue]
+  expect tints_of("@", picture) == [:yellow]
 }
