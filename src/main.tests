@@ -3,6 +3,7 @@ import sockets { FakeSignals }
 import system { FakeEnv, FakeLog, FakeStdin, FakeStdout }
 import unix { FakeTerminal }
 import extra/tui { Color, Run }
+import ./screens
 
 with Env = FakeEnv.new(),
   Log = FakeLog.new(),
@@ -80,4 +81,28 @@ test "on a 16-color terminal, cracks are magenta, the sea is blue and the bear i
   expect tints_of("&%x:", picture) == [:magenta]
   expect tints_of("~", picture) == [:blue]
   expect tints_of("@", picture) == [:yellow]
+}
+
+// The test's terminal, but with standard error sent somewhere else.
+type ErrorsToFile {}
+
+ErrorsToFile is Terminal {
+  fn is_terminal(self, of: unix.Stream) -> Bool { of is not :error }
+  forward size, set_exit_sequence, redirect_output, restore_output, set_input_mode
+}
+
+test "the colors are those of the terminal that it draws on, wherever errors go" {
+  run_as_written()
+  is_true_color = each(true, false)
+  Env.vars["TERM"] = "xterm-256color"
+  if is_true_color { Env.vars["COLORTERM"] = "truecolor" }
+  picture = if each(false, true) {
+    with Terminal = ErrorsToFile {} { picture_of_a_run() }
+  } else {
+    picture_of_a_run()
+  }
+
+  tints = tints_of("▀", picture)
+  expect tints.any(tint => screens.look_of(tint) is :pale_blue)
+  expect tints.all(tint => if is_true_color { tint is :rgb(_, _, _) } else { tint is :numbered(_) })
 }
