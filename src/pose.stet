@@ -73,8 +73,20 @@ const afloat_drawing = """
   ...........  ...........
   """
 
-// A bear that's climbing out is wet, but already lies as a sprawl does.
-const climbing_drawing = spread_drawing.replace("#", "~")
+// A bear that's climbing out lies on the same cells as a sprawl, with its trunk still wet.
+const climbing_drawing = """
+  ...........  ....#......
+  .#.....#...  ....#.eoon.
+  .##...##...  ....#..ooo.
+  ..#oo.#.e..  ....#o~~oo.
+  .o~~~~~ooo.  ...o~~~~.e.
+  .oo~~~~ooon  ####~~~o...
+  .o~~~~~ooo.  ..o~~~~####
+  ..#oo.#.e..  ..oo~#o....
+  .##...##...  ...oo#.....
+  .#.....#...  .....#.....
+  ...........  .....#.....
+  """
 
 table part_drawn_as(letter: u8) -> Part? {
   '#'  => :contact
