@@ -130,6 +130,10 @@ pub fn Bear.advance(edit self, sheet: Sheet) {
   match @stance {
     :running(stride) if stride.ticks + 1 < stride_ticks => {
       @stance = :running(Stride { ..stride, ticks: stride.ticks + 1 })
+
+      // Without these steps, the proof has to search for minutes.
+      prove if (old self).keeps_paws_near(0.0) { @keeps_paws_near(0.0) }
+      prove if (old self).keeps_paws_near(0.001) { @keeps_paws_near(0.0) }
     }
     :running(stride) => {
       @start_stride(not stride.leads_left, none, sheet)
