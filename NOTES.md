@@ -1,7 +1,9 @@
 # Notes
 
 ## Open questions
-None.
+- **Should a swimmer wait on a narrow rim of blue ice, if the thinnest gray lies just behind it?** It
+  doesn't, since climbing onto blue ice mustn't take longer. It comes out with a limb still over
+  water, and if the rim is about 5 cells wide, the gray can then crack and let it in again.
 
 ## Rules that must always hold
 1. The bear's whole weight is always divided among the cells it touches, also while it climbs out.
@@ -17,8 +19,8 @@ None.
 - The wind's pull is a load, and cracks ice by the same rule as the bear's weight.
 - Cells connect along their sides. Ice that meets only at a corner doesn't connect.
 - A paw or a flank that's over water bears nothing, so the rest bears more. A swimmer's weight is on
-  the cells that it floats in, and breaks nearly black ice among them. A floundering bear puts it all on
-  up to 4 solid cells among those, which widens the hole.
+  the cells that it floats in, and breaks nearly black ice among them. A floundering bear puts it all
+  on up to 4 solid cells among those, which widens the hole.
 - A running bear falls in when both paws lose their footing, and one that's lying down when fewer
   than 6 cells hold it. Each fall is one swim, and begins with 1.5 s of floundering.
 - When the last cell under the bear has just broken, the status line says "no footing". The bear falls
@@ -27,8 +29,8 @@ None.
   cells of a sprawl would bear it between them. So from any heading, it gets onto ice that bears a
   sprawl and is wide enough to lie on before its center is 8 cells past the edge.
 - Over ice that bears a sprawl but not a slide, such as gray, a swimmer spreads its limbs, and weighs
-  on the 30 cells of a sprawl, water and all. It then doesn't come out until one more cell forward
-  would put no more of it on ice that bears it.
+  on the 30 cells of a sprawl, water and all. It keeps climbing for as long as the next cell forward
+  would put more of it on ice that bears a sprawl.
 - Where the map's edge leaves a bear fewer than the 6 cells that it needs to lie on, or the 22 to
   climb out on, all that are left will do.
 - A bear that gets up to run finishes its first stride, 0.25 s, before it can change its gait.
@@ -45,14 +47,14 @@ None.
   put it beside fast ice, the shore or the pack, even if it's only passing by.
 - A bear with no footing counts as touching the cells that it would float in, so a plate can carry a
   bear that's falling through it, or is in the water among its pieces.
-- Cracked ice has four shades of purple, by the hardest gait that it still bears unharmed: a run with
-  225 kg or more left, a slide with 30, a sprawl with 15, and otherwise nothing. The less it bears,
-  the darker it is. The legend in play explains them, within 80 columns.
-- The bear's outline darkens the cells beside it, unless they're cracked, and a splash hides a few more.
+- The four purples are easy to tell from each other, from whole ice and from water, with 256 colors
+  too. The legend in play explains them within 80 columns.
+- The bear's outline darkens the cells beside it, unless they're cracked, and a splash hides a few
+  more.
 - The colors are those of the terminal that the game draws on, wherever standard error goes.
 - With few colors, each shade of cracked ice has its own glyph, in magenta. One character stands for
-  two cells. It shows water before any ice, and otherwise the cell that bears less by those four
-  steps, or the cracked one on a tie. So pale blue ice counts as bearing a slide.
+  two cells. It shows water before any ice, and otherwise the cell that bears less by README.md's
+  table of purples, or the cracked one on a tie. So pale blue ice counts as bearing a slide.
 - A crossing needn't take a change of gait. On the odd seed, running straight ahead and swimming the
   rest wins within the 70 s.
 - The clock starts at the first gait that's chosen. It counts ticks, so a slow terminal slows the

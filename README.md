@@ -89,12 +89,14 @@ Gray ice or better will do.
 - The bear's speeds, and when it falls in and climbs out. The tests send a swimmer at even, uneven and
   cracked ice from every heading, and check that gray ice takes it without a crack.
 - Growing cracks, gusts and the gale, both alone and as part of a crossing.
-- The keys and the screens. The tests read a frame back, name its colors as the table above does, and
+- The keys and the screens. The tests read a frame back, name its colors as the tables above do, and
   compare its pixels with the ice and the trail. They name each shade on a 256-color terminal too.
-  They send the bear over ice of every thickness, to see that it bears what its color says.
+  They send the bear over ice of every thickness, to see that it bears what its color says. They
+  check that the four purples are far apart, that each glyph has its tint with few colors, and that
+  the colors don't depend on where standard error goes.
 - The fairness of the ice. Scripted players cross a sample of seeds, and on a smaller sample, running
-  or sprawling alone doesn't. No test shows that every seed can be won, and on about one seed in 70,
-  running straight ahead and swimming the rest is enough.
+  or sprawling alone doesn't. No test shows that every seed can be won. Running straight ahead and
+  swimming the rest is enough on 141 of the 10,000 seeds that the game picks from, or about one in 70.
 
 Indexes and arithmetic that the compiler can't prove safe are checked as the game runs.
 
