@@ -1,17 +1,22 @@
 # Notes
 
 ## Open questions
-- **Should a swimmer wait on a narrow rim of blue ice, if the thinnest gray lies just behind it?** It
-  doesn't, since climbing onto blue ice mustn't take longer. It comes out with a limb still over
-  water, and if the rim is about 5 cells wide, the gray can then crack and let it in again.
+None.
 
 ## Rules that must always hold
 1. The bear's whole weight is always divided among the cells it touches, also while it climbs out.
 2. Ice cracks only where its load exceeds its remaining strength, and a crack never heals.
 3. A plate drifts exactly when no unbroken ice connects it to the shore or the pack.
-4. The color of the ice, whole or cracked, tells the truth about what it will bear.
-5. The bear wins only by reaching the pack before the wind opens the water, and a good player can.
+4. The color of the ice, whole or cracked, tells the truth about what it will bear, on every leg of
+   a journey too.
+5. The bear wins only by reaching the pack before the wind opens the water, and a good player can, on
+   every leg of a journey too.
 6. The finish shows the true time, swims and trail.
+7. Leaving a journey and coming back changes nothing: the same keys at the same moments give the same
+   ice, trail, lives and totals.
+8. A journey's time and swims are exactly the sums over all its tries, and each lost or given-up try
+   costs exactly one life.
+9. Being killed loses at most the try in progress, and never damages the journey's file.
 
 ## Other rules
 - Ice that's h cm thick bears h² kg on a cell. Overloaded ice loses a twelfth of the excess in each
@@ -31,6 +36,9 @@
 - Over ice that bears a sprawl but not a slide, such as gray, a swimmer spreads its limbs, and weighs
   on the 30 cells of a sprawl, water and all. It keeps climbing for as long as the next cell forward
   would put more of it on ice that bears a sprawl.
+- A swimmer doesn't wait on a narrow rim of blue ice, even if the thinnest gray lies just behind it. It
+  comes out with a limb still over water, and if the rim is about 5 cells wide, the gray can then
+  crack and let it in again.
 - Where the map's edge leaves a bear fewer than the 6 cells that it needs to lie on, or the 22 to
   climb out on, all that are left will do.
 - A bear that gets up to run finishes its first stride, 0.25 s, before it can change its gait.
@@ -50,7 +58,9 @@
 - The four purples are easy to tell from each other, from whole ice and from water, with 256 colors
   too. The legend in play explains them within 80 columns.
 - The bear's outline darkens the cells beside it, unless they're cracked, and a splash hides a few
-  more.
+  more. While the bear is in the water, climbing out too, foam hides every cell that shares a side with
+  its trunk.
+- At 80 by 24, the briefing leaves the bear and the 40 cells ahead of it clear, for 8 cells to each side.
 - The colors are those of the terminal that the game draws on, wherever standard error goes.
 - With few colors, each shade of cracked ice has its own glyph, in magenta. One character stands for
   two cells. It shows water before any ice, and otherwise the cell that bears less by README.md's
@@ -59,7 +69,8 @@
   rest wins within the 70 s.
 - The clock starts at the first gait that's chosen. It counts ticks, so a slow terminal slows the
   game and costs the player no time.
-- New ice is the next seed. The best time lasts only through retries, and nothing is saved.
+- Outside a journey, new ice is the next seed, the best time lasts only through retries, and nothing is
+  saved.
 - The finish draws the bear's path where it went, over the ice as it ended. Cracks in a plate that
   has drifted have gone with the plate.
 - A break in a plate that has drifted becomes open sea, at the finish too. The close-up shows it as
@@ -67,3 +78,18 @@
 - On the finish's whole map, a pixel stands for a square of cells. It shows a swim first, then the
   path, then any break: as darker ice, or with few colors as a blank. Cracks that didn't break
   through may show only in the close-up.
+
+## Other rules of a journey
+- The three lives are for the whole journey. A try can be given up as soon as its first gait is chosen.
+- The totals on the screen include the try in progress.
+- The fifth win and a last missed deadline show their finish first, where `r` and `n` still do nothing.
+  Giving up the last life goes straight to the summary.
+- A win counts, for the best too, as the bear arrives. It doesn't wait for Enter.
+- It's also saved at Enter, and when `r` or `n` begins a journey.
+- The screen says that a save failed until a later one works.
+- `--seed` with an existing FILE exits 2, whatever the file holds.
+- A FILE that can't be written is refused at the start, as one that can't be read is.
+- With no terminal to play on, no FILE is created.
+- If FILE is a symbolic link, the journey is kept in the file that it leads to.
+- If FILE is removed during play, the next save makes it again. That save fails if another game has
+  taken the name.
