@@ -29,13 +29,17 @@ fn go_on(take crossing: Crossing, style: Style, ticks: Int) -> Crossing {
   crossing
 }
 
-fn set_out(seed: Seed) -> Crossing { Crossing.new(terrain.generate(seed), terrain.start) }
+fn set_out(seed: Seed, percent: Size) -> Crossing {
+  Crossing.new(terrain.generate(seed, percent), terrain.start)
+}
 
-pub fn play(seed: Seed, style: Style) -> Crossing { go_on(set_out(seed), style, wind.deadline) }
+pub fn play(seed: Seed, style: Style, percent: Size = 100) -> Crossing {
+  go_on(set_out(seed, percent), style, wind.deadline)
+}
 
 // Plays as one who has learned this ice, by trying each stretch in several lanes first.
-pub fn play_with_practice(seed: Seed) -> Crossing {
-  var crossing = set_out(seed)
+pub fn play_with_practice(seed: Seed, percent: Size = 100) -> Crossing {
+  var crossing = set_out(seed, percent)
   while crossing.outcome is none {
     lane = [32, 22, 42, 12, 52].max_by(lane => go_on(crossing, :careful(lane), 140).bear.center().x)
       else panic("there are five lanes")

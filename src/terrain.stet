@@ -4,7 +4,7 @@ import random { Rng }
 import shading
 import vectors { vec2 }
 import ./grid { Point }
-import ./ice { Cell, Sheet }
+import ./ice { Cell, Sheet, Thickness }
 import ./motion { Vector }
 
 // The number by which a player can ask for the same ice again.
@@ -28,7 +28,8 @@ data Lead { x: F64, slant: F64, half_width: F64 }
 // `noise_origin` picks this crossing's part of the endless noise.
 data Plan { floes: List<Floe>, leads: List<Lead>, noise_origin: Vector }
 
-pub fn generate(seed: Seed) -> Sheet {
+// `percent` scales the thickness of all the ice.
+pub fn generate(seed: Seed, percent: Size = 100) -> Sheet {
   var rng = random.new(seed)
   plan = Plan {
     floes: scatter_floes(edit rng),
@@ -36,7 +37,23 @@ pub fn generate(seed: Seed) -> Sheet {
     noise_origin: vec2(rng.float(), rng.float()) * 500.0,
   }
 
-  Sheet.new(point => plan.cell_at(motion.position_of(point)))
+  Sheet.new(point => scaled(plan.cell_at(motion.position_of(point)), percent))
+}
+
+// No floe is over 232 mm, which leaves room for 107%.
+fn scaled(cell: Cell, percent: Size) -> Cell {
+  // Land and water stay as they are, and ice stays whole ice.
+  claim if cell is :ice(was) {
+    result is :ice(now)
+      and now.thickness == max(was.thickness * percent / 100, 1)
+      and not now.is_cracked()
+  } else {
+    result == cell
+  }
+
+  :ice(unscaled) = cell else return cell
+  thickness = Thickness.of(max(unscaled.thickness * percent / 100, 1))
+  ice.new_ice(thickness else panic("the thickest floe can be scaled"))
 }
 
 fn between(edit rng: Rng, low: F64, high: F64) -> F64 { low + (high - low) * rng.float() }
