@@ -70,16 +70,15 @@ pub fn draw_warning(edit frame: Frame, crossing: Crossing) {
   frame.put((frame.columns - text.size) / 2, 0, text, Style { bold: true, reverse: true })
 }
 
+// This hangs from the status line, so that it leaves the bear and the ice ahead of it clear.
 pub fn briefing(seed: Seed) {
-  ui.overlay(:center, () => ui.panel("Bear on Thin Ice", padding: (1, 0), () => {
-    ui.label("Reach the pack, far to the right, before")
-    ui.label("the wind opens the water.")
-    ui.label("")
-    ui.label("Run on pale ice to build up speed.")
-    ui.label("Slide over blue ice, and fast over gray.")
-    ui.label("Sprawl when nothing else will hold.")
-    ui.label("")
-    ui.label("Ice {seed}. Press Space to run.", style: strong)
+  ui.overlay(:below, width: :fill, () => ui.panel("Bear on Thin Ice", padding: (1, 0), () => {
+    ui.text("Reach the pack, far to the right, before the wind opens the water.")
+    ui.text("Run on pale ice to build up speed. Slide over blue ice, and fast over gray.")
+    ui.styled_text([
+      Run { text: "Sprawl when nothing else will hold. " },
+      Run { text: "Ice {seed}. Press Space to run.", style: strong },
+    ])
   }))
 }
 

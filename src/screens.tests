@@ -195,3 +195,12 @@ pub fn check_scene(picture: [List<Color>], crossing: Crossing) {
     }
   }
 }
+
+// Checks that no text hides a bear that faces east, or the 40 cells past its nose, for 8 to each
+// side.
+pub fn check_way_is_clear(picture: [List<Color>]) {
+  [nose] = find_all(picture, :rgb(0, 0, 0)) else panic("the bear is hidden")
+  for row in picture[nose.y - 8..=nose.y + 8] {
+    expect row[nose.x - 10..=nose.x + 40].all(color => color is not :usual)
+  }
+}

@@ -38,6 +38,7 @@ pub fn show(edit app: App, palette: ColorSupport) {
 
 fn show_crossing(app: App, palette: ColorSupport) {
   hud.status_line(app.crossing)
+  if app.phase is :ready { hud.briefing(app.seed) }
   ui.canvas((edit frame) => {
     scene.draw(edit frame, palette, app.crossing)
     hud.draw_warning(edit frame, app.crossing)
@@ -45,7 +46,6 @@ fn show_crossing(app: App, palette: ColorSupport) {
 
   hud.ice_legend(palette)
   hud.key_line("arrows steer  Space run/slide  z run  x slide  c sprawl  p pause  q quit")
-  if app.phase is :ready { hud.briefing(app.seed) }
   if app.phase is :paused { hud.pause_notice() }
 }
 

@@ -38,6 +38,19 @@ test "the clock waits for the first move" {
   expect player.app.crossing.time() == 1050ms
 }
 
+test "the briefing leaves the bear and the ice ahead of it clear" {
+  var player = Player()
+  player.app = App.new(each(u32(1), u32.max_value()))
+  frame = player.look()
+  for words in ["Reach the pack", "the water.", "over gray.", "will hold.", "Press Space to run."] {
+    expect frame.text().contains(words)
+  }
+
+  picture = screens.pixels(frame.runs()[1..22])
+  screens.check_way_is_clear(picture)
+  screens.check_scene(picture, player.app.crossing)
+}
+
 test "Space switches between running and sliding, and the screen shows the load" {
   var player = Player()
   expect player.play(" ", 20).contains("RUN    ████·· 225 kg x 2")
