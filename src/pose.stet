@@ -132,6 +132,19 @@ pub fn Pose.underside(self, heading: Heading, center: Point) -> List<Point> {
     .map(mark => center.plus(mark.at))
 }
 
+// A swimmer's trunk, measured from its center: what's submerged, and the fur that's no farther
+// forward than that. A pose that's out of the water has none.
+pub fn Pose.wet_trunk(self, heading: Heading) -> List<Point> {
+  marks = @marks(heading)
+  front = marks.filter(mark => mark.part is :submerged).map(mark => mark.ahead(heading)).max()
+    else return []
+  marks
+    .filter(mark => mark.part is :submerged | :fur and mark.ahead(heading) <= front)
+    .map(mark => mark.at)
+}
+
+fn Mark.ahead(self, heading: Heading) -> Int { @at.x * heading.step.x + @at.y * heading.step.y }
+
 test "a pose spreads the load as widely whichever way the bear faces" {
   heading = each(Heading.all)
   center = Point { x: 0, y: 0 }

@@ -86,6 +86,7 @@ table part_paint(part: Part) -> Paint {
 fn bear_pixels(bear: Bear, ticks: Int) -> Map<Point, Pixel> {
   var pixels = Map<Point, Pixel>()
   if bear.stance is :floundering(age) { add_splash(edit pixels, bear.center(), age) }
+  add_rim(edit pixels, bear)
   if bear.stance is :running(stride) {
     for paw in stride.paws { pixels[paw] = Pixel { paint: :paw } }
   }
@@ -112,6 +113,15 @@ fn add_splash(edit pixels: Map<Point, Pixel>, center: Point, age: Int) {
     reach = motion.direction(F64(drop) * 2.4) * (3.5 + F64(age) * 0.2)
     at = motion.nearest_cell(motion.position_of(center) + reach)
     pixels[at] = Pixel { paint: :foam }
+  }
+}
+
+// A swimmer doesn't break ice that bears it, so without this foam it would seem to lie on top.
+fn add_rim(edit pixels: Map<Point, Pixel>, bear: Bear) {
+  for at in bear.pose().wet_trunk(bear.heading) {
+    for side in [Heading.north, :west, :east, :south] {
+      pixels[bear.center().plus(at).plus(side.step)] = Pixel { paint: :foam }
+    }
   }
 }
 

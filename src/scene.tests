@@ -1,5 +1,6 @@
 import ./bear { Gait }
 import ./ice { Sheet }
+import ./pose { Pose }
 import ./screens { Shade, look_of, true_look }
 
 const origin = Point { x: 0, y: 0 }
@@ -92,6 +93,46 @@ test "a bear that's climbing out is drawn on every cell that it weighs on" {
   var frame = Frame.new((80, 21))
   draw(edit frame, :true_color, crossing)
   screens.check_scene(screens.pixels(frame.runs()), crossing)
+}
+
+// The bear falls into a hole of its own size in this ice, and then has `ticks` to get out.
+fn after_a_fall(cell: Cell, heading: Heading, ticks: Int) -> Crossing {
+  center = Point { x: 160, y: 32 }
+  hole = Pose.spread.underside(heading, center)
+  sheet = Sheet.new(at => if at.x > 300 { :pack } else if hole.has(at) { :gap } else { cell })
+  var crossing = Crossing.new(sheet, center)
+  for _ in 0..4 { crossing.steer(heading) }
+  for _ in 0..ticks { crossing.tick() }
+  crossing
+}
+
+test "a swimmer has a rim of foam around its trunk, on any ice and from every heading" {
+  (cell, stance) = each<(Cell, bear.Stance)>(
+    (ice.new_ice(200), :swimming),
+    (left_with(200, 60_000), :swimming),
+    (ice.new_ice(45), :climbing),
+    (:sea, :swimming),
+  )
+
+  var crossing = after_a_fall(cell, each(Heading.all), 31)
+  while crossing.bear.stance != stance and crossing.bear.is_in_water() { crossing.tick() }
+  expect crossing.bear.stance == stance
+  var frame = Frame.new((80, 21))
+  draw(edit frame, :true_color, crossing)
+  screens.check_scene(screens.pixels(frame.runs()), crossing)
+}
+
+test "the rim is there from the fall until the bear is out, with few colors too" {
+  var crossing = after_a_fall(ice.new_ice(200), each(Heading.east, Heading.north_west), 0)
+  for _ in 0..150 {
+    var frame = Frame.new((80, 21))
+    draw(edit frame, :no_color, crossing)
+    drops = frame.text().count("*")
+    expect if crossing.bear.is_in_water() { drops >= 5 } else { drops == 0 }
+    crossing.tick()
+  }
+
+  expect crossing.plunges().size == 1 and not crossing.bear.is_in_water()
 }
 
 test "most of the view is ahead of the bear, and a splash hides only what's near it" {

@@ -5,6 +5,7 @@ import extra/tui { Color, Run }
 import ./crossing { Crossing }
 import ./grid { Point }
 import ./ice { Cell }
+import ./pose { Mark }
 
 pub type Shade = lightest | light | dark | darkest
 
@@ -163,6 +164,21 @@ fn find_all(picture: [List<Color>], color: Color) -> List<Point> {
   found
 }
 
+const foam: Color = :rgb(190, 225, 255)
+
+fn is_beside(at: Point, cells: Set<Point>) -> Bool {
+  [(1, 0), (-1, 0), (0, 1), (0, -1)].any(((x, y)) => cells.has(at.plus(Point { x, y })))
+}
+
+// A swimmer's trunk is all of it but its limbs, and its head, which is within 3 cells of its nose.
+fn wet_trunk(marks: [Mark], nose: Mark) -> List<Mark> {
+  if not marks.any(mark => mark.part is :submerged) { return [] }
+  marks.filter(mark => {
+    from_nose = max((mark.at.x - nose.at.x).abs(), (mark.at.y - nose.at.y).abs())
+    mark.part is :submerged or (mark.part is :fur and from_nose > 3)
+  })
+}
+
 // Finds the bear by its black nose, and checks each pixel against the cell that's so far from that.
 pub fn check_scene(picture: [List<Color>], crossing: Crossing) {
   bear = crossing.bear
@@ -170,6 +186,7 @@ pub fn check_scene(picture: [List<Color>], crossing: Crossing) {
   var body = Set.of(marks.map(mark => bear.center().plus(mark.at)) + bear.touched(crossing.sheet))
   if bear.stance is :running(stride) { body.extend(stride.paws) }
   nose = marks.first_where(mark => mark.part is :nose) else panic("the bear has a nose")
+  trunk = Set.of(wet_trunk(marks, nose).map(mark => bear.center().plus(mark.at)))
   nose_pixels = find_all(picture, :rgb(0, 0, 0))
   zoom = nose_pixels.size.isqrt()
   expect zoom >= 1
@@ -181,15 +198,12 @@ pub fn check_scene(picture: [List<Color>], crossing: Crossing) {
         y: (y - nose_pixels[0].y).floor_div(zoom),
       })
 
-      is_outline = [(1, 0), (-1, 0), (0, 1), (0, -1)].any(step => body.has(at.plus(Point {
-        x: step.0,
-        y: step.1,
-      })))
-
       look = true_look(crossing.sheet.at(at))
       if body.has(at) {
         expect look_of(color) is :brown | :black
-      } else if (not is_outline or look is :purple(_)) and color is not :usual {
+      } else if is_beside(at, trunk) {
+        expect color == foam or color is :usual
+      } else if (not is_beside(at, body) or look is :purple(_)) and color is not :usual {
         expect look_of(color) == look
       }
     }
