@@ -2,9 +2,11 @@
 import ./bear { Gait }
 import ./crossing { Crossing }
 import ./heading { Heading }
+import ./ice { Sheet }
 import ./terrain { Seed }
 
-pub type Action = steer(Heading) | switch_to(Gait) | run_or_slide | pause | retry | next_ice
+// Only a journey has anywhere to `go_on` to.
+pub type Action = steer(Heading) | switch_to(Gait) | run_or_slide | pause | retry | next_ice | go_on
 
 // The clock runs only while the game is `playing`.
 pub type Phase = ready | playing | paused | finished
@@ -24,8 +26,10 @@ pub type App {
   claim if @phase is :ready { @crossing.trail.is_empty() }
   claim if @phase is :finished { @viewed < @crossing.trail.size }
 
-pub fn App.new(seed: Seed) -> App {
-  App { seed, crossing: Crossing.new(terrain.generate(seed), terrain.start) }
+pub fn App.new(seed: Seed) -> App { App.on(seed, terrain.generate(seed)) }
+
+pub fn App.on(seed: Seed, take sheet: Sheet) -> App {
+  App { seed, crossing: Crossing.new(sheet, terrain.start) }
 }
 
 pub fn App.act(edit self, action: Action) {
@@ -51,6 +55,7 @@ pub fn App.act(edit self, action: Action) {
     }
     :retry => self = App { ..App.new(@seed), best: @best }
     :next_ice => self = App.new(@seed +% 1)
+    :go_on => {}
   }
 }
 

@@ -1,5 +1,4 @@
 import ./grid { Point }
-import ./ice { Sheet }
 
 // Runs over solid ground to a pack that's `distance` cells away.
 fn App.arrive(edit self, distance: Int) {

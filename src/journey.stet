@@ -1,0 +1,88 @@
+// A journey of five crossings: the try in hand, and what each key does between tries.
+import ./app { Action, App, Phase }
+import ./crossing { Crossing }
+import ./logbook { Leg, Logbook, Tally, legs }
+import ./terrain { Seed }
+
+// A try is entered in the logbook as it ends, while its finish is still on the screen.
+pub type Journey {
+  pub readonly logbook: Logbook,
+  // This is none at the summary.
+  pub readonly app: App?,
+}
+  claim if @app is none { @logbook.fate() is not none }
+  claim if @app is some(app) and app.phase is not :finished { @logbook.fate() is none }
+  claim if @app is some(app) and app.phase is :finished { not @logbook.tries.is_empty() }
+
+pub fn Journey.new(number: Seed) -> Journey { going_on_from(Logbook.new(number)) }
+
+// The next try, waiting on fresh ice, or the summary if there's none.
+fn going_on_from(take logbook: Logbook) -> Journey {
+  if logbook.fate() is not none { return Journey { logbook, app: none } }
+  leg = logbook.next_leg()
+  app = App.on(logbook.seed_of(leg), logbook.ice_of(leg))
+  Journey { logbook, app }
+}
+
+// Returns none at the summary.
+pub fn Journey.phase(self) -> Phase? { @app?.phase }
+
+// The leg of the try that's on the screen, or at the summary of the last one.
+pub fn Journey.leg(self) -> Leg {
+  if @phase() is some(:ready | :playing | :paused) { return @logbook.next_leg() }
+  (@logbook.tries.last() else panic("a try has ended")).leg
+}
+
+// The totals so far, with the try that's in progress.
+pub fn Journey.total(self) -> Tally {
+  ended = @logbook.total()
+  app = @app else return ended
+  if app.phase is :ready | :finished { return ended }
+  Tally {
+    tries: ended.tries + 1,
+    ticks: ended.ticks + app.crossing.trail.size,
+    swims: ended.swims + app.crossing.plunges().size,
+  }
+}
+
+fn enter(edit logbook: Logbook, crossing: Crossing) {
+  logbook.add(crossing.outcome == :arrived, crossing.trail.size, crossing.plunges().size)
+}
+
+// Returns true if the journey has moved on, to another try or to its summary.
+pub fn Journey.act(edit self, action: Action) -> Bool {
+  edit app = @app else return @begin_another(action)
+  match action {
+    :retry if app.phase is :paused => enter(edit @logbook, app.crossing)
+    :go_on if app.phase is :finished => {}
+    :retry | :next_ice | :go_on => return false
+    :steer(_) | :switch_to(_) | :run_or_slide | :pause => {
+      app.act(action)
+      return false
+    }
+  }
+
+  self = going_on_from(@logbook)
+  true
+}
+
+fn Journey.begin_another(edit self, action: Action) -> Bool {
+  number = match action {
+    :retry => @logbook.number
+    :next_ice => @logbook.number +% legs
+    else => return false
+  }
+
+  self = going_on_from(Logbook.new(number, @logbook.best))
+  true
+}
+
+// Returns true if this tick has ended a try.
+pub fn Journey.tick(edit self) -> Bool {
+  edit app = @app else return false
+  if app.phase is not :playing { return false }
+  app.tick()
+  if app.phase is not :finished { return false }
+  enter(edit @logbook, app.crossing)
+  true
+}
