@@ -6,13 +6,15 @@ import ./bear { Stance }
 import ./crossing { Crossing, tick_length }
 import ./grade { Grade }
 import ./grid
+import ./journey { Journey }
+import ./logbook
 import ./motion { Pace }
 import ./picture { Paint }
 import ./scene
 import ./terrain { Seed }
 import ./wind
 
-const strong = Style { bold: true }
+pub const strong = Style { bold: true }
 pub const muted = Style { dim: true }
 
 table stance_word(stance: Stance) -> Str {
@@ -57,6 +59,16 @@ pub fn status_line(crossing: Crossing) {
   )
 }
 
+pub fn journey_line(journey: Journey) {
+  total = journey.total()
+  lives = journey.logbook.lives().with_noun("life", "lives")
+  ui.label(
+    " journey {journey.logbook.number}  leg {journey.leg()} of {logbook.legs}  {lives}"
+      + "  total {seconds(total.time())}, {total.swims.with_noun("swim", "swims")}",
+    style: strong,
+  )
+}
+
 // The most pressing thing to tell the player, if there's any.
 fn warning(crossing: Crossing) -> Str? {
   if crossing.trail.size >= wind.gale_start { return "Gale! The water is opening at the pack" }
@@ -82,10 +94,8 @@ pub fn briefing(seed: Seed) {
   }))
 }
 
-pub fn pause_notice() {
-  ui.overlay(:center, () => ui.panel("Paused", padding: (1, 0), () => {
-    ui.label("p go on  r retry  n new ice  q quit")
-  }))
+pub fn pause_notice(keys: Str) {
+  ui.overlay(:center, () => ui.panel("Paused", padding: (1, 0), () => ui.label(keys)))
 }
 
 fn gauge(filled: Int, size: Int) -> Text { "█".repeat(filled) + "·".repeat(size - filled) }

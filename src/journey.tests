@@ -1,5 +1,3 @@
-import ./bear { Gait }
-import ./heading { Heading }
 import ./players
 import ./terrain
 

@@ -2,11 +2,13 @@
 import colors { ColorSupport }
 import extra/term_ui as ui
 import extra/tui { Key }
-import ./app { Action, App }
+import ./app { Action, App, Phase }
 import ./crossing
 import ./finish
 import ./hud
+import ./journey { Journey }
 import ./scene
+import ./summary
 
 table action_for(key: Key) -> Action? {
   :up or :char('w')        => :steer(:north)
@@ -20,23 +22,54 @@ table action_for(key: Key) -> Action? {
   :char('p') or :escape    => :pause
   :char('r')               => :retry
   :char('n')               => :next_ice
+  :enter                   => :go_on
   else                     => none
+}
+
+const keys_in_play = "arrows steer  Space run/slide  z run  x slide  c sprawl  p pause  q quit"
+
+table journey_keys(phase: Phase) -> Str {
+  :ready    => "Space run  z run  x slide  c sprawl  q quit"
+  :playing  => keys_in_play
+  :paused   => "p go on  r give up (costs a life)  q quit"
+  :finished => "left/right follow the trail  Enter go on  q quit"
 }
 
 // This runs again after every key or timer, so it changes the state only inside a handler.
 pub fn show(edit app: App, palette: ColorSupport) {
-  ui.intercept_keys(event => event is :key(key, :plain) and handle_key(edit app, key))
+  handle_keys(action => app.act(action))
   if app.phase is :playing and ui.every("tick", crossing.tick_length) { app.tick() }
 
   if app.crossing.outcome is some(outcome) {
     finish.show(app.crossing, outcome, app.viewed, app.best, palette)
     hud.key_line("ice {app.seed}  left/right follow the trail  r retry  n new ice  q quit")
   } else {
-    show_crossing(app, palette)
+    show_crossing(app, palette, pause_keys: "p go on  r retry  n new ice  q quit")
+    hud.key_line(keys_in_play)
   }
 }
 
-fn show_crossing(app: App, palette: ColorSupport) {
+pub fn show_journey(edit journey: Journey, palette: ColorSupport) {
+  handle_keys(action => { _ = journey.act(action) })
+  if journey.phase() == :playing and ui.every("tick", crossing.tick_length) { _ = journey.tick() }
+
+  app = journey.app else {
+    summary.show(journey.logbook)
+    hud.key_line("r this journey again  n new journey  q quit")
+    return
+  }
+
+  if app.crossing.outcome is some(outcome) {
+    finish.show(app.crossing, outcome, app.viewed, none, palette)
+  } else {
+    show_crossing(app, palette, pause_keys: journey_keys(:paused))
+  }
+
+  hud.journey_line(journey)
+  hud.key_line(journey_keys(app.phase))
+}
+
+fn show_crossing(app: App, palette: ColorSupport, pause_keys: Str) {
   hud.status_line(app.crossing)
   if app.phase is :ready { hud.briefing(app.seed) }
   ui.canvas((edit frame) => {
@@ -45,14 +78,16 @@ fn show_crossing(app: App, palette: ColorSupport) {
   })
 
   hud.ice_legend(palette)
-  hud.key_line("arrows steer  Space run/slide  z run  x slide  c sprawl  p pause  q quit")
-  if app.phase is :paused { hud.pause_notice() }
+  if app.phase is :paused { hud.pause_notice(pause_keys) }
 }
 
-// Returns false if the key isn't one of the game's. Caps Lock makes no difference.
-fn handle_key(edit app: App, typed: Key) -> Bool {
-  key: Key = if typed is :char(letter) { :char(letter.lower_ascii()) } else { typed }
-  if key == :char('q') { ui.quit() } else { app.act(action_for(key) else return false) }
+// Caps Lock makes no difference.
+fn handle_keys(act: fn(Action)) {
+  ui.intercept_keys(event => {
+    :key(typed, :plain) = event else return false
+    key: Key = if typed is :char(letter) { :char(letter.lower_ascii()) } else { typed }
+    if key == :char('q') { ui.quit() } else { act(action_for(key) else return false) }
 
-  true
+    true
+  })
 }

@@ -1,6 +1,8 @@
 // A Session runs the view with no terminal.
 import extra/tui { Frame }
 import ./heading { Heading }
+import ./journey
+import ./logbook
 import ./players
 import ./screens
 
@@ -214,4 +216,129 @@ test "no keys can stop the game from being drawn" (steps: List<(u8, u8)>) {
     keys = [" ", "z", "x", "c", "p", "r", "n", "a", up, right, "?"]
     expect player.play(keys[Int(key) % keys.size], ticks % 4).contains(" kg x ")
   }
+}
+
+type Traveler { journey: Journey, session: ui.Session }
+
+fn Traveler.new(take journey: Journey, size: (Int, Int) = (80, 24)) -> Traveler {
+  Traveler { journey, session: ui.Session.new(size) }
+}
+
+fn Traveler.look(edit self) -> Frame {
+  @session.render((edit provider) => with ui.View = edit provider {
+    show_journey(edit @journey, :true_color)
+  })
+}
+
+// Types some keys and lets some ticks pass. Returns the lines that are then on the screen.
+fn Traveler.play(edit self, keys: Str, ticks: Int = 0) -> List<Text> {
+  @session.send_keys(keys, uses_alt: false)
+  var frame = @look()
+  for _ in 0..ticks {
+    @session.advance(crossing.tick_length)
+    frame = @look()
+  }
+
+  frame.text().lines().map(line => "{line.trim()}")
+}
+
+test "the leg, the lives, the totals and the keys that work show before, in and after a pause" {
+  var traveler = Traveler(Journey.new(7))
+  expect traveler.play("rn\r", 5)[22..] == [
+    "journey 7  leg 1 of 5  3 lives  total 0.00 s, 0 swims",
+    "Space run  z run  x slide  c sprawl  q quit",
+  ]
+
+  expect traveler.play("crn\r", 40)[22..] == [
+    "journey 7  leg 1 of 5  3 lives  total 2.00 s, 0 swims",
+    "arrows steer  Space run/slide  z run  x slide  c sprawl  p pause  q quit",
+  ]
+
+  paused = traveler.play("pn\r", 5)
+  expect paused.count(line => line.contains("p go on  r give up (costs a life)  q quit")) == 2
+  expect paused[22] == "journey 7  leg 1 of 5  3 lives  total 2.00 s, 0 swims"
+  expect traveler.play("rr")[22] == "journey 7  leg 1 of 5  2 lives  total 2.00 s, 0 swims"
+}
+
+test "on every leg, the briefing leaves the way clear, and the ice has its true colors" {
+  var log = logbook.Logbook.new(4294967295)
+  for _ in 0..2 { log.add(false, 1400, 30) }
+  leg = each(1..=5)
+  for _ in 1..leg { log.add(true, 1400, 30) }
+  var traveler = Traveler(journey.after(log))
+  frame = traveler.look()
+  expect frame.text().contains("Ice {u32.max_value() +% u32(leg - 1)}. Press Space to run.")
+  totals = "total {70 + 70 * leg}.00 s, {30 + 30 * leg} swims"
+  expect frame.text().lines()[22] == " journey 4294967295  leg {leg} of 5  1 life  {totals}"
+
+  picture = screens.pixels(frame.runs()[1..21])
+  screens.check_way_is_clear(picture)
+  screens.check_scene(picture, (traveler.journey.app else panic("it goes on")).crossing)
+}
+
+test "a try's finish has no best time, and Enter goes on from it" {
+  var traveler = Traveler(Journey.new(7))
+  (is_won, headline, now, next) = each(
+    (true, "Safe on the pack!", "leg 1 of 5  3 lives", "leg 2 of 5  3 lives"),
+    (false, "The wind has opened the water.", "leg 1 of 5  2 lives", "leg 1 of 5  2 lives"),
+  )
+
+  if is_won {
+    journey.win(edit traveler.journey)
+  } else {
+    journey.miss_the_deadline(edit traveler.journey)
+  }
+
+  lines = traveler.play("rn ")
+  totals = lines[0].strip_prefix("{headline}  ") else panic("it's not the finish")
+  expect not totals.contains("best") and lines[22] == "journey 7  {now}  total {totals}"
+  expect lines[23] == "left/right follow the trail  Enter go on  q quit"
+  expect traveler.play("a".repeat(99))[9] == "▲" and traveler.journey.app?.viewed == 0
+  expect traveler.play("\r")[22] == "journey 7  {next}  total {totals}"
+}
+
+test "the summary of a lost journey" {
+  var traveler = Traveler(Journey.new(7))
+  for _ in 0..3 {
+    _ = traveler.play("c", 40)
+    _ = traveler.play("pr")
+  }
+
+  expect traveler.play("").filter(line => not line.is_empty()) == [
+    "Journey 7 is lost.",
+    "leg 1   3 tries     6.00 s    0 swims",
+    "leg 2   0 tries     0.00 s    0 swims",
+    "leg 3   0 tries     0.00 s    0 swims",
+    "leg 4   0 tries     0.00 s    0 swims",
+    "leg 5   0 tries     0.00 s    0 swims",
+    "total   3 tries     6.00 s    0 swims",
+    "no best yet",
+    "r this journey again  n new journey  q quit",
+  ]
+}
+
+test "the summary of a won journey, and what follows it" {
+  var traveler = Traveler(journey.after(logbook.won_with_a_loss(7)))
+  expect traveler.play("\r p").filter(line => not line.is_empty()) == [
+    "Journey 7 is won!",
+    "leg 1   1 try      30.00 s    0 swims",
+    "leg 2   1 try      35.50 s    1 swim",
+    "leg 3   1 try      40.00 s    0 swims",
+    "leg 4   2 tries   115.25 s    5 swims",
+    "leg 5   1 try      50.00 s    1 swim",
+    "total   6 tries   270.75 s    7 swims",
+    "best 270.75 s, on journey 7",
+    "r this journey again  n new journey  q quit",
+  ]
+
+  (key, number) = each(("r", 7), ("n", 12))
+  expect traveler.play(key)[22] == "journey {number}  leg 1 of 5  3 lives  total 0.00 s, 0 swims"
+  lines = traveler.play("cprcprcpr")
+  expect lines[0] == "Journey {number} is lost." and lines.has("best 270.75 s, on journey 7")
+}
+
+test "a journey can be drawn on a screen of any size" (columns: u8, rows: u8) {
+  var traveler = Traveler(Journey.new(7), (Int(columns), Int(rows)))
+  for keys in ["", "cp", "rcprcpr"] { _ = traveler.play(keys) }
+  expect traveler.journey.app is none
 }
