@@ -1,4 +1,5 @@
 // A sitting at the game: which ice is being crossed, and what the player can do.
+import bytes { Bytes }
 import ./bear { Gait }
 import ./crossing { Crossing }
 import ./heading { Heading }
@@ -25,6 +26,8 @@ pub type App {
   claim (@phase is :finished) == (@crossing.outcome is not none)
   claim if @phase is :ready { @crossing.trail.is_empty() }
   claim if @phase is :finished { @viewed < @crossing.trail.size }
+
+pub App is Bytes
 
 pub fn App.new(seed: Seed) -> App { App.on(seed, terrain.generate(seed)) }
 

@@ -1,6 +1,7 @@
 // The bear: how it moves, and where its weight goes.
 part proofs/paws
 
+import bytes { Bytes }
 import ./grid { Point }
 import ./heading { Heading }
 import ./ice { Cell, Load, Sheet }
@@ -50,6 +51,8 @@ pub type Bear {
   pub readonly stance: Stance = :sprawling,
 }
   claim @motion.is_in_bounds()
+
+pub Bear is Bytes
 
 pub fn Bear.new(at: Point) -> Bear {
   require at.place() is not none

@@ -1,4 +1,5 @@
 // One attempt to cross, from the shore until the bear arrives or the water opens.
+import bytes { Bytes }
 import ./bear { Bear, Gait }
 import ./grid { Point }
 import ./heading { Heading }
@@ -39,6 +40,8 @@ pub type Crossing {
     identical(self, Crossing { ..old self, bear: @bear })
       and identical(@bear.motion, old @bear.motion)
   }
+
+pub Crossing is Bytes
 
 pub fn Crossing.new(take sheet: Sheet, start: Point) -> Crossing {
   Crossing { sheet, bear: Bear.new(start), wind: Wind.new() }

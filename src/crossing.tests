@@ -373,3 +373,8 @@ test "the rules hold in every tick of a whole crossing, whatever the player does
     check_tick(before, crossing)
   }
 }
+
+// Whether cracks are growing, and the bear is floundering on a plate that drifts.
+pub fn is_in_turmoil(crossing: Crossing) -> Bool {
+  crossing.wind != Wind.new() and crossing.is_adrift and crossing.bear.stance is :floundering(_)
+}

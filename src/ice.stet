@@ -1,5 +1,6 @@
 // The ice, and the only two ways it changes: by cracking, and by drifting.
 // Weights and strengths are in grams.
+import bytes { Bytes }
 import ./grid { Place, Point, cell_count }
 import ./plates
 
@@ -62,6 +63,8 @@ pub type Cells = List<Cell> where it.size == cell_count
 
 // All of the map's cells. Only this module can change one.
 pub type Sheet { pub readonly cells: Cells }
+
+pub Sheet is Bytes
 
 pub fn Sheet.new(cell_at: fn(Point) -> Cell) -> Sheet {
   Sheet { cells: List.filled_by(cell_count, place => cell_at(grid.point_of(place))) }

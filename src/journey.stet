@@ -1,4 +1,5 @@
 // A journey of five crossings: the try in hand, and what each key does between tries.
+import bytes { Bytes }
 import ./app { Action, App, Phase }
 import ./crossing { Crossing }
 import ./logbook { Leg, Logbook, Tally, legs }
@@ -13,6 +14,8 @@ pub type Journey {
   claim if @app is none { @logbook.fate() is not none }
   claim if @app is some(app) and app.phase is not :finished { @logbook.fate() is none }
   claim if @app is some(app) and app.phase is :finished { not @logbook.tries.is_empty() }
+
+pub Journey is Bytes { is_saved = true }
 
 pub fn Journey.new(number: Seed) -> Journey { going_on_from(Logbook.new(number)) }
 
@@ -85,4 +88,9 @@ pub fn Journey.tick(edit self) -> Bool {
   if app.phase is not :finished { return false }
   enter(edit @logbook, app.crossing)
   true
+}
+
+// A journey that was left in play comes back paused.
+pub fn Journey.come_back(edit self) {
+  if @phase() == :playing { _ = @act(:pause) }
 }

@@ -1,4 +1,5 @@
 // A journey's tries so far. Its leg, its lives and its totals are all read from them.
+import bytes { Bytes }
 import ./crossing { tick_length }
 import ./ice { Sheet }
 import ./terrain { Seed }
@@ -38,6 +39,8 @@ pub type Logbook {
   claim @tries.count(each => each.is_won) <= legs
   claim @tries.count(each => not each.is_won) <= first_lives
   claim @tries.size < legs + first_lives
+
+pub Logbook is Bytes
 
 pub fn Logbook.new(number: Seed, best: Best? = none) -> Logbook { Logbook { number, best } }
 

@@ -1,4 +1,5 @@
 // The rising wind. It acts on the ice only through loads, so it can't crack what's strong enough.
+import bytes { Bytes }
 import ./bear { Bear }
 import ./cracks { Tip }
 import ./grid { Point }
@@ -18,6 +19,8 @@ const gale_load = 8_200_000
 const open_lead_width = 20
 
 pub type Wind { tips: List<Tip> }
+
+pub Wind is Bytes
 
 pub fn Wind.new(take tips: List<Tip> = []) -> Wind { Wind { tips } }
 
