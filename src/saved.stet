@@ -3,7 +3,7 @@ import bytes
 import crc
 import ./journey { Journey }
 
-const title = "Bear on Thin Ice journey\n"
+pub const title = "Bear on Thin Ice journey\n"
 
 pub fn encode(journey: Journey) -> List<u8> {
   state = bytes.encode(journey)
