@@ -69,6 +69,13 @@ pub fn journey_line(journey: Journey) {
   )
 }
 
+pub fn save_warning(why: Str) {
+  ui.label(" Couldn't save: {why}. The last good save stays.", style: Style {
+    color: :red,
+    bold: true,
+  })
+}
+
 // The most pressing thing to tell the player, if there's any.
 fn warning(crossing: Crossing) -> Str? {
   if crossing.trail.size >= wind.gale_start { return "Gale! The water is opening at the pack" }

@@ -1,21 +1,26 @@
-// bear [--seed N]
+// bear [--seed N] [--journey FILE]
 //
 // Bear on Thin Ice: cross new sea ice to the pack before the wind opens the water.
 import cli
 import io
 import screen_io { ScreenIo }
-import terminal
+import system
+import terminal { NoTerminal }
+import unix { SignalKind }
 import extra/term_ui as ui
 import ./app { App }
+import ./journey { Journey }
+import ./save_file { Refusal, SaveFile }
 import ./terrain { Seed }
 import ./view
 
 // Cross new sea ice to the pack, before the wind opens the water.
 data Options {
-  seed: Seed?,  // the number of the ice to cross, which is otherwise picked at random
+  seed: Seed?,         // the number of the ice to cross, which is otherwise picked at random
+  journey: cli.File?,  // play the five crossings that are kept in this file, or start them there
 }
 
-Options is cli.Cli { seed as "--seed N" }
+Options is cli.Cli { seed as "--seed N", journey as "--journey FILE" }
 
 // A seed that's picked at random is short enough to remember.
 const random_seeds = 10_000
@@ -25,29 +30,91 @@ const screen_options = ui.Options { uses_mouse: false, uses_alt: false }
 // How long the program has to finish after a signal such as SIGTERM.
 const time_to_stop = 5s
 
-// Takes over the terminal, runs the view until it ends, and then puts the terminal back.
-fn run_on_screen(edit app: App) -> ui.Ending {
+fn random_seed() -> Seed { u32(Random.below(random_seeds)) }
+
+fn exit_code(ending: ui.Ending, received: SignalKind?) -> u8 {
+  // If a signal stopped the program, it exits by that signal once main has returned.
+  if received is some(signal) { Signals.exit_with_signal(signal) }
+  match ending {
+    :quit => 0
+    :interrupted => 130  // as a shell reports Ctrl-C
+  }
+}
+
+fn play_crossings(seed: Seed) -> u8 {
+  var app = App.new(seed)
   palette = terminal.palette(:output)
   (ending, received) = terminal.full_screen(time_to_stop, screen => with ScreenIo = screen.io() {
     ui.run(edit app, screen_options, (edit draft, edit provider) => with ui.View = edit provider {
       view.show(edit draft, palette)
     })
-  })
-
-  // If a signal stopped the program, it exits by that signal once main has returned.
-  if received is some(signal) { Signals.exit_with_signal(signal) }
-  ending
-}
-
-fn main() -> u8 {
-  options = cli.read<Options>("bear") catch e { return cli.report(e) }
-  var app = App.new(options.seed else u32(Random.below(random_seeds)))
-  ending = run_on_screen(edit app) catch e {
+  }) catch e {
     return io.report(1, "bear: can't use the terminal: {e}")
   }
 
-  match ending {
-    :quit => 0
-    :interrupted => 130  // as a shell reports Ctrl-C
+  exit_code(ending, received)
+}
+
+// Returns why the work failed, if it did.
+fn failure_of(work: fn() fails Refusal | io.Error) -> Text? {
+  work() catch e {
+    return match e {
+      Refusal(refusal) => refusal.message
+      io.Error(error) => "{error.reason}"
+    }
   }
+
+  none
+}
+
+fn report_on_file(path: Path, what: Str, why: Str) -> u8 {
+  io.report(1, "bear: {system.unquoted_line("can't {what} {path.display()}: {why}")}")
+}
+
+fn open_journey(path: Path, seed: Seed?) -> u8 {
+  if io.stat(path) is none {
+    journey = Journey.new(seed else random_seed())
+    return play_journey(save_file.create(path, journey), journey, is_new: true)
+  }
+
+  if seed is not none {
+    return cli.report(cli.invalid("bear", "--seed is only for a new journey, and FILE exists"))
+  }
+
+  (file, journey) = save_file.open(path)
+  play_journey(file, journey, is_new: false)
+}
+
+fn play_journey(take file: SaveFile, take journey: Journey, is_new: Bool) -> u8 {
+  var save_error: Text? = none
+  palette = terminal.palette(:output)
+  (ending, received) = terminal.full_screen(time_to_stop, screen => with ScreenIo = screen.io() {
+    // An open file can't be copied, as `ui.run` would need.
+    left_by = ui.run_without_undo(screen_options, (edit provider) => with ui.View = edit provider {
+      view.show_journey(
+        edit journey,
+        edit save_error,
+        palette,
+        now => failure_of(() => file.save(now)),
+      )
+    })
+
+    // This comes before the terminal is put back, since that may be gone or stuck.
+    save_error = as_cleanup(() => failure_of(() => file.save(journey)))
+    left_by
+  }) catch e {
+    if is_new and e is NoTerminal(_) { file.discard() }
+    return io.report(1, "bear: can't use the terminal: {e}")
+  }
+
+  if save_error is some(why) { return report_on_file(file.path, "save", why) }
+  exit_code(ending, received)
+}
+
+pub fn main() -> u8 {
+  options = cli.read<Options>("bear") catch e { return cli.report(e) }
+  file = options.journey else return play_crossings(options.seed else random_seed())
+  var code: u8 = 0
+  why = failure_of(() => code = open_journey(file.path(), options.seed)) else return code
+  report_on_file(file.path(), "open", why)
 }

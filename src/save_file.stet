@@ -10,7 +10,7 @@ pub table Refusal | message: Str {
   damaged         | "it isn't a whole saved journey"
 }
 
-pub type SaveFile { path: Path, locked: io.File }
+pub type SaveFile { pub readonly path: Path, locked: io.File }
 
 // Starts a new file for this journey.
 pub fn create(named: Path, journey: Journey) -> SaveFile {
@@ -44,6 +44,11 @@ pub fn SaveFile.save(edit self, journey: Journey) {
 
   @locked = put_in_place(@path, saved.encode(journey), if exists { :writable } else { :nothing })
   io.sync_parent(@path)
+}
+
+// Removes the file of a journey that couldn't be begun. If it stays, it's still a whole save.
+pub fn SaveFile.discard(self) {
+  io.remove(@path) catch _ {}
 }
 
 fn is_at(file: io.File, path: Path) -> Bool {

@@ -28,11 +28,12 @@ table action_for(key: Key) -> Action? {
 
 const keys_in_play = "arrows steer  Space run/slide  z run  x slide  c sprawl  p pause  q quit"
 
-table journey_keys(phase: Phase) -> Str {
+table journey_keys(phase: Phase?) -> Str {
   :ready    => "Space run  z run  x slide  c sprawl  q quit"
   :playing  => keys_in_play
   :paused   => "p go on  r give up (costs a life)  q quit"
   :finished => "left/right follow the trail  Enter go on  q quit"
+  none      => "r this journey again  n new journey  q quit"
 }
 
 // This runs again after every key or timer, so it changes the state only inside a handler.
@@ -49,24 +50,32 @@ pub fn show(edit app: App, palette: ColorSupport) {
   }
 }
 
-pub fn show_journey(edit journey: Journey, palette: ColorSupport) {
-  handle_keys(action => { _ = journey.act(action) })
-  if journey.phase() == :playing and ui.every("tick", crossing.tick_length) { _ = journey.tick() }
+// This calls `save` whenever the journey moves on, and so before the player sees that it has.
+// `save` returns why it failed, if it did.
+pub fn show_journey(
+  edit journey: Journey,
+  edit save_error: Text?,
+  palette: ColorSupport,
+  save: fn(Journey) -> Text?,
+) {
+  handle_keys(action => if journey.act(action) { save_error = save(journey) })
+  is_tick_due = journey.phase() == :playing and ui.every("tick", crossing.tick_length)
+  if is_tick_due and journey.tick() { save_error = save(journey) }
 
-  app = journey.app else {
-    summary.show(journey.logbook)
-    hud.key_line("r this journey again  n new journey  q quit")
-    return
-  }
+  if journey.app is some(app) {
+    if app.crossing.outcome is some(outcome) {
+      finish.show(app.crossing, outcome, app.viewed, none, palette)
+    } else {
+      show_crossing(app, palette, pause_keys: journey_keys(:paused))
+    }
 
-  if app.crossing.outcome is some(outcome) {
-    finish.show(app.crossing, outcome, app.viewed, none, palette)
+    hud.journey_line(journey)
   } else {
-    show_crossing(app, palette, pause_keys: journey_keys(:paused))
+    summary.show(journey.logbook)
   }
 
-  hud.journey_line(journey)
-  hud.key_line(journey_keys(app.phase))
+  if save_error is some(why) { hud.save_warning(why) }
+  hud.key_line(journey_keys(journey.phase()))
 }
 
 fn show_crossing(app: App, palette: ColorSupport, pause_keys: Str) {

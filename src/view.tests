@@ -218,7 +218,14 @@ test "no keys can stop the game from being drawn" (steps: List<(u8, u8)>) {
   }
 }
 
-type Traveler { journey: Journey, session: ui.Session }
+// `saves` has each journey that was saved. While `disk_problem` is set, they fail instead.
+type Traveler {
+  journey: Journey,
+  session: ui.Session,
+  saves: List<Journey> = [],
+  disk_problem: Text? = none,
+  save_error: Text? = none,
+}
 
 fn Traveler.new(take journey: Journey, size: (Int, Int) = (80, 24)) -> Traveler {
   Traveler { journey, session: ui.Session.new(size) }
@@ -226,7 +233,10 @@ fn Traveler.new(take journey: Journey, size: (Int, Int) = (80, 24)) -> Traveler 
 
 fn Traveler.look(edit self) -> Frame {
   @session.render((edit provider) => with ui.View = edit provider {
-    show_journey(edit @journey, :true_color)
+    show_journey(edit @journey, edit @save_error, :true_color, now => {
+      if @disk_problem is none { @saves.push(now) }
+      @disk_problem
+    })
   })
 }
 
@@ -266,12 +276,16 @@ test "on every leg, the briefing leaves the way clear, and the ice has its true 
   leg = each(1..=5)
   for _ in 1..leg { log.add(true, 1400, 30) }
   var traveler = Traveler(journey.after(log))
+  is_unsaved = each(false, true)
+  if is_unsaved { traveler.save_error = "the disk is full" }
+  last_row = if is_unsaved { 19 } else { 20 }
   frame = traveler.look()
   expect frame.text().contains("Ice {u32.max_value() +% u32(leg - 1)}. Press Space to run.")
   totals = "total {70 + 70 * leg}.00 s, {30 + 30 * leg} swims"
-  expect frame.text().lines()[22] == " journey 4294967295  leg {leg} of 5  1 life  {totals}"
+  expect frame.text().lines()[last_row + 2]
+    == " journey 4294967295  leg {leg} of 5  1 life  {totals}"
 
-  picture = screens.pixels(frame.runs()[1..21])
+  picture = screens.pixels(frame.runs()[1..=last_row])
   screens.check_way_is_clear(picture)
   screens.check_scene(picture, (traveler.journey.app else panic("it goes on")).crossing)
 }
@@ -341,4 +355,33 @@ test "a journey can be drawn on a screen of any size" (columns: u8, rows: u8) {
   var traveler = Traveler(Journey.new(7), (Int(columns), Int(rows)))
   for keys in ["", "cp", "rcprcpr"] { _ = traveler.play(keys) }
   expect traveler.journey.app is none
+}
+
+test "a journey is saved once each time that it moves on, and not in between" {
+  var traveler = Traveler(Journey.new(7))
+  _ = traveler.play("rn\rcwpp", 3)
+  expect traveler.saves.is_empty()
+  _ = traveler.play("pr")
+  expect traveler.saves == [traveler.journey]
+
+  _ = traveler.play("c")
+  for _ in 0..1399 { _ = traveler.journey.tick() }
+  _ = traveler.play("", 5)
+  expect traveler.journey.phase() == :finished and traveler.saves[1..] == [traveler.journey]
+  _ = traveler.play("a\rcprn")
+  expect traveler.saves[2..].map(saved => (saved.logbook.number, saved.logbook.lives()))
+    == [(7, 1), (7, 0), (12, 3)]
+}
+
+test "every screen says that a save has failed, until one works" {
+  var traveler = Traveler(Journey.new(7))
+  traveler.disk_problem = "the disk is full"
+  warning = "Couldn't save: the disk is full. The last good save stays."
+  for keys in ["cpr", "c", "p", "r"] { expect traveler.play(keys, 2)[22] == warning }
+  journey.miss_the_deadline(edit traveler.journey)
+  for keys in ["", "\r"] { expect traveler.play(keys)[22] == warning }
+  expect traveler.journey.app is none
+
+  traveler.disk_problem = none
+  expect not traveler.play("r").has(warning)
 }

@@ -1,0 +1,144 @@
+// These tests leave journeys and come back to them, by running main on a simulated machine.
+import tasks
+import extra/tui
+import server/scenarios { HostProcess, becomes_true, read_file_bytes, start_command }
+import ./journey { Journey }
+import ./main
+import ./saved
+
+fn screen_of(game: HostProcess) -> Text {
+  var pane = tui.Pane.new(80, 24, 0)
+  _ = pane.push(game.terminal_output().bytes)
+  pane.frame(0).text()
+}
+
+// Types the keys, and waits for the screen to show the text.
+fn press(game: HostProcess, keys: Str, expected: Str) {
+  game.type_text(keys)
+  expect becomes_true(1s, () => screen_of(game).contains(expected))
+}
+
+fn start_game(arguments: Str, expected: Str) -> HostProcess {
+  game = start_command(arguments, has_terminal: true)
+  press(game, "", expected)
+  game
+}
+
+fn kept() -> Journey {
+  saved.decode(read_file_bytes("trip") else panic("there's no file")) else panic("it's damaged")
+}
+
+fn expect_refusal(arguments: Str, line: Str) {
+  before = read_file_bytes("trip")
+  game = start_command(arguments, has_terminal: true)
+  expect game.wait_for_exit(1s) == 1 and game.terminal_output().trim() == line
+  expect read_file_bytes("trip") == before
+}
+
+test "a new journey is saved at the start, numbered by --seed or at random" with scenarios {
+  scenarios.run(main.main, autostart: false, () => {
+    _ = start_game("--journey trip --seed 7", "journey 7  leg 1 of 5  3 lives  total 0.00 s")
+    expect kept() == Journey.new(7)
+    _ = start_game("--journey other", "leg 1 of 5  3 lives  total 0.00 s")
+  })
+}
+
+test "however the player leaves, the try reopens paused, with the same picture" with scenarios {
+  set_time_limit(120s)
+  (way, code) = each(("q", 0), ("\x03", 130), ("term", 143), ("hup", 129))
+  scenarios.run(main.main, autostart: false, () => {
+    scenarios.write_file("trip", saved.encode(saved.in_turmoil()))
+    game = start_game("--journey trip", "Paused")
+    game.type_text("p")
+    _ = tasks.sleep(175ms)
+    match way {
+      "term" => game.signal(:term)
+      "hup" => game.signal(:hup)
+      else => game.type_text(way)
+    }
+
+    expect game.wait_for_exit(1s) == code
+    var stayed = saved.in_turmoil()
+    for _ in 0..3 { _ = stayed.tick() }
+    expect kept() == stayed
+
+    _ = stayed.act(:pause)
+    scenarios.write_file("paused", saved.encode(stayed))
+    expect screen_of(start_game("--journey trip", "Paused"))
+      == screen_of(start_game("--journey paused", "Paused"))
+  })
+}
+
+test "a kill loses only the try in progress" with scenarios {
+  scenarios.run(main.main, autostart: false, () => {
+    var won = Journey.new(7)
+    journey.win(edit won)
+    scenarios.write_file("trip", saved.encode(won))
+    game = start_game("--journey trip", "Safe on the pack!")
+    press(game, "\rcpr", "leg 2 of 5  2 lives")
+    press(game, "c", "69 s left")
+    game.signal(:kill)
+    _ = game.wait_for_exit(1s)
+
+    press(start_game("--journey trip", "leg 2 of 5  2 lives"), "", "Ice 8. Press Space")
+    expect kept().logbook.total_on(1) == won.total() and kept().total().tries == 2
+  })
+}
+
+test "a file that can't be used is refused in one line, and left as it was" with scenarios {
+  scenarios.run(main.main, autostart: false, () => {
+    whole = saved.encode(Journey.new(7))
+    for contents in ["hello".bytes, [], whole[..30], whole[..whole.size - 1]] {
+      scenarios.write_file("trip", contents)
+      expect_refusal("--journey trip", "bear: can't open trip: it isn't a whole saved journey")
+    }
+
+    expect_refusal(
+      "--journey nowhere/trip",
+      "bear: can't open nowhere/trip: no such file or folder",
+    )
+    scenarios.write_file("trip", whole)
+    press(start_game("--journey trip", "3 lives"), "cpr", "2 lives")
+    expect_refusal("--journey trip", "bear: can't open trip: it's open in another game")
+  })
+}
+
+test "of two games that start one journey together, one plays it" with scenarios {
+  scenarios.run(main.main, autostart: false, () => {
+    games = List.filled_by(2, _ => start_command("--journey trip", has_terminal: true))
+    codes = games.map(game => game.wait_for_exit(1s))
+    expect codes.count(code => code == 1) == 1 and codes.count(code => code is none) == 1
+  })
+}
+
+test "--seed is refused if the file exists" with scenarios {
+  scenarios.run(main.main, autostart: false, () => {
+    for contents in [saved.encode(Journey.new(7)), copy "hello".bytes] {
+      scenarios.write_file("trip", contents)
+      expect scenarios.run_command("--journey trip --seed 7", has_terminal: true).exit_code == 2
+      expect read_file_bytes("trip") == contents
+    }
+  })
+}
+
+test "with no terminal, no journey is started, and none is removed" with scenarios {
+  scenarios.run(main.main, autostart: false, () => {
+    expect scenarios.run_command("--journey trip").exit_code == 1
+    expect read_file_bytes("trip") is none
+    scenarios.write_file("trip", saved.encode(Journey.new(7)))
+    expect scenarios.run_command("--journey trip").exit_code == 1 and kept() == Journey.new(7)
+  })
+}
+
+test "play goes on when the disk is full, and leaving then exits with 1" with scenarios {
+  is_by_signal = each(false, true)
+  scenarios.run(main.main, autostart: false, () => {
+    game = start_game("--journey trip --seed 7", "3 lives")
+    scenarios.main_host().edit_disk(disk => disk.free_bytes = 0)
+    press(game, "cpr", "Couldn't save: the disk is full")
+    press(game, "c", "69 s left")
+    if is_by_signal { game.signal(:term) } else { game.type_text("q") }
+    expect game.wait_for_exit(1s) == 1 and kept() == Journey.new(7)
+    expect game.terminal_output().contains("bear: can't save trip: the disk is full")
+  })
+}
