@@ -14,6 +14,7 @@ pub type SaveFile { pub readonly path: Path, locked: io.File }
 
 // Starts a new file for this journey.
 pub fn create(named: Path, journey: Journey) -> SaveFile {
+  if named.display().ends_with("/") { fail io.error(named, :is_folder) }
   path = file_details.resolve_link(named)
   locked = put_in_place(path, saved.encode(journey), :nothing) catch io.Error { reason: :exists
       | :busy, .. } {

@@ -39,6 +39,11 @@ test "a file that isn't a whole journey is refused, and left as it was" {
   expect Fs.files["trip"] == contents and Fs.files.size == 1
 }
 
+test "a name that can only be a folder's makes no file" {
+  expect create(each<Path>("trip/", "trip/.", "nowhere/trip"), first()) fails io.Error { .. }
+  expect io.list_names(".").is_empty()
+}
+
 test "a link stays a link" {
   file_details.make_symlink("trip", "link")
   _ = create("link", first())
