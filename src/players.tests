@@ -4,6 +4,7 @@ import ./crossing { Crossing }
 import ./grade
 import ./grid { Point }
 import ./heading { Heading }
+import ./logbook
 import ./terrain { Seed }
 import ./wind
 
@@ -47,6 +48,44 @@ pub fn play_with_practice(seed: Seed, percent: Size = 100) -> Crossing {
   }
 
   crossing
+}
+
+// Plays as one who has studied this ice key by key. Every 0.4 s it tries running and sliding on
+// three headings, and follows up the `breadth` most promising results that aren't alike.
+pub fn play_with_study(seed: Seed, percent: Size, breadth: Size) -> Crossing {
+  var ways: List<Crossing> = [set_out(seed, percent)]
+  while ways[0].outcome is none {
+    var results = List<Crossing>()
+    for way in ways {
+      for heading in [Heading.east, :north_east, :south_east] {
+        for gait in [Gait.run, :slide] {
+          var next = copy way
+          next.steer(heading)
+          next.switch_to(gait)
+          for _ in 0..2 * ticks_per_decision { next.tick() }
+          if next.outcome == :arrived { return next }
+          results.push(next)
+        }
+      }
+    }
+
+    results.sort_by(result => -promise(result))
+    var kinds = Set<(Int, Int, Int)>()
+    ways.clear()
+    for result in take results {
+      at = result.bear.center()
+      is_new = kinds.add((at.x / 4, at.y / 4, Int(result.bear.pose())))
+      if is_new and ways.size < breadth { ways.push(result) }
+    }
+  }
+
+  ways[0]
+}
+
+// About how far east the bear will be in a second.
+fn promise(crossing: Crossing) -> F64 {
+  motion = crossing.bear.motion
+  motion.position.x + if crossing.bear.is_in_water() { -10.0 } else { 20.0 * motion.speed }
 }
 
 // From 0 for ground that's fit to run on, to 12 for water.
@@ -108,4 +147,19 @@ test "even hard ice can be crossed with practice" {
 
 test "one gait alone doesn't get the bear across ordinary ice" {
   expect play(u32(each(0..4)), each(Style.only_runs, Style.only_sprawls)).outcome == :too_late
+}
+
+test "on every leg of a journey, a careful player mostly gets across at the first try" {
+  set_time_limit(120s)
+  (leg, least_wins) = each((1, 9), (3, 8), (4, 7), (5, 6))
+  percent = logbook.percents[leg - 1]
+  outcomes = List.filled_by(10, seed => play(u32(seed), :careful(32), percent).outcome)
+  expect outcomes.count(outcome => outcome == :arrived) >= least_wins
+}
+
+// A careful player has lost on each of these in every lane, and with practice.
+test "the hardest ice of the later legs can be crossed with study" {
+  set_time_limit(120s)
+  (leg, seed) = each<(Int, Seed)>((3, 470), (4, 59), (4, 477), (5, 31), (5, 61), (5, 192))
+  expect play_with_study(seed, logbook.percents[leg - 1], 4).outcome == :arrived
 }
