@@ -1,0 +1,67 @@
+#!/usr/bin/env python3
+"""Leaves a journey in the built program, PROGRAM, in the ways that only a real terminal can show."""
+import fcntl, os, pty, re, select, shutil, signal, struct, subprocess, termios, time
+
+PROGRAM = os.environ["PROGRAM"]
+
+
+class Game:
+    def __init__(self, *arguments):
+        self.pid, self.terminal = pty.fork()
+        if self.pid == 0:
+            fcntl.ioctl(0, termios.TIOCSWINSZ, struct.pack("HHHH", 24, 80, 0, 0))
+            os.execve(PROGRAM, [PROGRAM, *arguments], {"TERM": "xterm"})
+
+    def press(self, keys, pattern):
+        """Types the keys, and returns the first match in what's drawn from then on."""
+        os.write(self.terminal, keys)
+        output, deadline = b"", time.monotonic() + 20
+        while not (found := re.search(pattern, output)):
+            assert time.monotonic() < deadline, (pattern, output[-2000:])
+            if select.select([self.terminal], [], [], 0.2)[0]:
+                output += os.read(self.terminal, 65536)
+            elif output:
+                os.write(self.terminal, b"\x0c")  # Ctrl-L draws all of the screen, not just changes.
+        return found
+
+    def leave(self, way):
+        """Returns the exit code, or minus the signal that ended the game."""
+        if way != "close":
+            os.write(self.terminal, way) if isinstance(way, bytes) else os.kill(self.pid, way)
+            try:
+                while os.read(self.terminal, 65536):
+                    pass
+            except OSError:
+                pass  # The game has ended.
+        os.close(self.terminal)
+        return os.waitstatus_to_exitcode(os.waitpid(self.pid, 0)[1])
+
+
+signal.alarm(100)  # Ending this script closes each game's terminal.
+
+for way, code in [(b"q", 0), (b"\x03", 130), (signal.SIGTERM, -15), ("close", -1), (signal.SIGKILL, -9)]:
+    name = f"trip{code}"
+    game = Game("--journey", name, "--seed", "7")
+    game.press(b"", rb"3 lives")
+    game.press(b"cpr", rb"2 lives")
+    game.press(b"c", rb"6\d s left")
+
+    other = subprocess.run([PROGRAM, "--journey", name], capture_output=True, text=True)
+    assert other.returncode == 1
+    assert other.stderr == f"bear: can't open {name}: it's open in another game\n", other.stderr
+    assert game.leave(way) == code, way
+
+    game = Game("--journey", name)
+    rest = rb"0\.\d\d s.*Space run" if way == signal.SIGKILL else rb"[1-9][\d.]+ s.*p go on"
+    game.press(b"", rb"(?s)journey 7  leg 1 of 5  2 lives  total " + rest)
+    assert game.leave(b"q") == 0
+
+for way in [b"q", "close"]:
+    os.mkdir("folder")
+    game = Game("--journey", "folder/trip")
+    game.press(b"", rb"3 lives")
+    shutil.rmtree("folder")
+    game.press(b"cpr", rb"Couldn't save: no such file or folder")
+    assert game.leave(way) == 1, way
+
+assert all(name.startswith("trip") for name in os.listdir()), os.listdir()
