@@ -95,7 +95,7 @@ pub fn Logbook.total_on(self, leg: Leg) -> Tally {
 
 // Enters a try that has ended.
 pub fn Logbook.add(edit self, is_won: Bool, ticks: Count, swims: Count) {
-  require @fate() is none
+  proved require @fate() is none
   claim @tries == old @tries + [Try { leg: (old self).next_leg(), is_won, ticks, swims }]
   claim @number == old @number
 

@@ -42,6 +42,8 @@ fn exit_code(ending: ui.Ending, received: SignalKind?) -> u8 {
 }
 
 fn play_crossings(seed: Seed) -> u8 {
+  claim never uses files
+
   var app = App.new(seed)
   palette = terminal.palette(:output)
   (ending, received) = terminal.full_screen(time_to_stop, screen => with ScreenIo = screen.io() {

@@ -18,3 +18,8 @@ pub fn decode(contents: [u8]) -> Journey? {
   if crc.crc32(0, state) != checksum { return none }
   bytes.try_decode<Journey>(state)
 }
+
+// All of a journey is saved, down to each cell, crack and paw.
+pub proof fn reads_back(journey: Journey) {
+  claim decode(encode(journey)) is some(back) and identical(back, journey)
+}
