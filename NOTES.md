@@ -88,8 +88,8 @@ None.
 - It's also saved at Enter, and when `r` or `n` begins a journey.
 - The screen says that a save failed until a later one works.
 - `--seed` with an existing FILE exits 2, whatever the file holds.
-- A FILE that can't be written is refused at the start, as one that can't be read is.
+- A FILE that can't be written is refused at the start, and so is a save with any byte changed or added.
 - With no terminal to play on, no FILE is created.
 - If FILE is a symbolic link, the journey is kept in the file that it leads to.
-- If FILE is removed during play, the next save makes it again. That save fails if another game has
-  taken the name.
+- If FILE is removed or replaced during play, the next save puts the journey back. That save fails if
+  another game has taken the name.

@@ -5,8 +5,9 @@ the wind opens the water. Its steps leave cracks, the wind makes them grow and j
 plates drift away. The finish shows the time, the swims and the broken trail.
 
     stet build
-    tmp/main              # ice picked at random
-    tmp/main --seed 7     # the same ice every time
+    tmp/main                    # ice picked at random
+    tmp/main --seed 7           # the same ice every time
+    tmp/main --journey FILE     # five crossings in a row, kept between sittings
 
 It's best with 256 colors or more and at least 80 by 24 characters. With fewer colors, it draws the
 ice in shades.
@@ -18,7 +19,7 @@ ice in shades.
 | z, x, c (or 1, 2, 3) | Run, slide, sprawl |
 | Arrows (or w, a, s, d) | Turn an eighth of a circle toward that side. At the finish, left and right follow the trail |
 | p or Esc | Pause |
-| r, n, q | Retry this ice, try new ice, quit |
+| r, n, q | Retry this ice, try new ice, quit. A journey has its own uses for r and n, below |
 
 The bear weighs 450 kg. Running puts that on 2 paws, sliding on 15 cells of belly, and sprawling on
 30 cells. A slide only loses speed and hardly steers, so build up speed and aim first.
@@ -42,7 +43,39 @@ beside the whole ice that bears the same gait.
 | Darkest | `:` | Less | Nothing |
 
 A bear that falls in flounders, swims until it finds ice that will bear it, and climbs out sprawling.
-Gray ice or better will do.
+Gray ice or better will do. It has a rim of foam for as long as it's in the water.
+
+## A journey
+`--journey FILE` plays the journey that's kept in FILE. If there's no such file it starts one, numbered
+by `--seed` or at random. Journey N has five legs, on ice N to N+4, with its thickness scaled as below.
+
+The bear has three lives. Missing the deadline costs one, and so does giving up a try, by `r` in a
+pause. Enter goes on from a finish, to the next leg or to the same one on fresh ice. The fifth win or
+the last life leads to a summary of each leg's tries, time and swims, with the file's quickest won journey.
+There `r` begins the same journey again, and `n` begins journey N+5.
+
+It's saved whenever a try ends, and on leaving by `q`, Ctrl-C, SIGTERM or closing the terminal. It
+reopens on the same screen, paused if it was in play. Being killed loses at most the try in progress.
+If a save fails, the screen says so and play goes on.
+
+The game exits with 1 if FILE can't be read or created, isn't a whole saved journey or is open in
+another game, or if the save on leaving fails. `--seed` with an existing FILE exits with 2.
+
+**How hard the legs are.** These are the scripted players' wins, on each leg of the 10,000 journeys
+that the game picks from. Practice, another lane and study each count only the ice that the columns
+before them lost.
+
+| Leg | Thickness | Careful, first try | With practice | In another lane | With study | Never won | Running straight |
+|-|-|-|-|-|-|-|-|
+| 1 | 105% | 9,774 | 226 | 0 | 0 | 0 | 202 |
+| 2 | 100% | 9,717 | 282 | 1 | 0 | 0 | 141 |
+| 3 | 95% | 9,457 | 532 | 8 | 3 | 0 | 73 |
+| 4 | 90% | 8,824 | 1,136 | 32 | 8 | 0 | 24 |
+| 5 | 85% | 7,135 | 2,698 | 98 | 69 | 0 | 7 |
+
+The players are in src/players.tests. The one that studies searches ahead, with a choice of keys every
+0.4 s, so it shows that the ice can be won and not that it's easy. This was measured once, and the
+tests repeat only a sample.
 
 ## What's proved
 **The bear's weight**
@@ -85,6 +118,22 @@ Gray ice or better will do.
 - A swim is counted exactly when a bear that was out of the water ends a tick in it.
 - That the deadline is at 70 s, the best time, and what the finish's screen shows, are only tested.
 
+**A journey**
+- A try is entered in the logbook once, as it ends or is given up, with its crossing's own time and
+  swims. The totals are the sums over those tries and the one in progress. Each tick of play adds one
+  tick and that tick's swims, and no key changes them, except by beginning another journey.
+- Each missed deadline or given-up try costs exactly one of the three lives, and nothing else does.
+  The journey is won exactly at five wins, and lost exactly at no lives.
+- Only a won journey takes the best, exactly when it's quicker. No key loses the best.
+- Scaling leaves land and water alone, and makes whole ice of the scaled thickness, rounded down to no
+  less than 1 mm. So what's proved of color holds on every leg. That it's at most 250 mm is checked on
+  every call.
+- The bytes of a save read back as the very same journey. Coming back only pauses a try in play.
+- A save gets the file's name only after it has been locked, written and synced. A game without
+  `--journey` uses no files.
+- Which ice and percentage each leg has, each leg's own totals, what the screens show, when it's saved,
+  and which files are refused, are only tested.
+
 ## What's only tested
 - The bear's speeds, and when it falls in and climbs out. The tests send a swimmer at even, uneven and
   cracked ice from every heading, and check that gray ice takes it without a crack.
@@ -94,7 +143,11 @@ Gray ice or better will do.
   They send the bear over ice of every thickness, to see that it bears what its color says. They
   check that the four purples are far apart, that each glyph has its tint with few colors, and that
   the colors don't depend on where standard error goes.
-- The fairness of the ice. Scripted players cross a sample of seeds, and on a smaller sample, running
+- Where the briefing is, and the foam around a swimmer, from every heading.
+- Keeping a journey. The tests leave in each way while cracks grow, a plate drifts and the bear
+  flounders, and compare the rest of the try tick for tick. They cut saves short, fail the disk or cut
+  its power at each step of a save, and run two games at once. test/journey.py closes a real terminal.
+- The fairness of the ice. Scripted players cross a sample of seeds on every leg, and on a smaller sample, running
   or sprawling alone doesn't. No test shows that every seed can be won. Running straight ahead and
   swimming the rest is enough on 141 of the 10,000 seeds that the game picks from, or about one in 70.
 
@@ -109,4 +162,6 @@ Indexes and arithmetic that the compiler can't prove safe are checked as the gam
 | proofs/paws | Why a runner's paws stay near it |
 | wind, cracks | Gusts, the gale, and cracks that grow |
 | crossing, app | One attempt, and a sitting of several |
-| main, view, hud, finish, scene, picture | The terminal, the keys and the drawing |
+| logbook, journey | A journey's tries, lives and best, and going from one try to the next |
+| saved, save_file | A journey as bytes, and the locked file that it's kept in |
+| main, view, hud, finish, summary, scene, picture | The terminal, the keys and the drawing |
