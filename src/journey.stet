@@ -41,6 +41,8 @@ pub fn Journey.leg(self) -> Leg {
 
 // The totals so far, with the try that's in progress.
 pub fn Journey.total(self) -> Tally {
+  claim if @phase() is not some(:playing | :paused) { result == @logbook.total() }
+
   ended = @logbook.total()
   app = @app else return ended
   if app.phase is :ready | :finished { return ended }

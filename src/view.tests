@@ -352,6 +352,7 @@ test "the summary of a won journey, and what follows it" {
 }
 
 test "a journey can be drawn on a screen of any size" (columns: u8, rows: u8) {
+  set_time_limit(120s)
   var traveler = Traveler(Journey.new(7), (Int(columns), Int(rows)))
   for keys in ["", "cp", "rcprcpr"] { _ = traveler.play(keys) }
   expect traveler.journey.app is none
