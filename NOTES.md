@@ -1,11 +1,16 @@
 # Notes
 
 ## Open questions
-None.
+**Should a journey have marks?** The ticket for marks says "any crossing", and doesn't mention journeys.
+There it clashes with rule 8. Going back would take time and swims out of the totals, abandon a try
+without costing a life, and from a finish undo a try that has been counted. So in a journey `b` does
+nothing, and nor does `m`, since its mark could never be used. To allow them, the owner has to say what
+going back costs, and whether a practice win counts as a leg.
 
 ## Rules that must always hold
 1. The bear's whole weight is always divided among the cells it touches, also while it climbs out.
-2. Ice cracks only where its load exceeds its remaining strength, and a crack never heals.
+2. Ice cracks only where its load exceeds its remaining strength, and a crack never heals. Going back to
+   a mark forgets the cracks that came after it, with everything else.
 3. A plate drifts exactly when no unbroken ice connects it to the shore or the pack.
 4. The color of the ice, whole or cracked, tells the truth about what it will bear, on every leg of
    a journey too.
@@ -17,6 +22,9 @@ None.
 8. A journey's time and swims are exactly the sums over all its tries, and each lost or given-up try
    costs exactly one life.
 9. Being killed loses at most the try in progress, and never damages the journey's file.
+10. After going back to a mark, the same keys at the same moments give the same crossing as they did
+    from the mark.
+11. Marking alone changes nothing about a crossing or its result.
 
 ## Other rules
 - Ice that's h cm thick bears h² kg on a cell. Overloaded ice loses a twelfth of the excess in each
@@ -61,6 +69,9 @@ None.
   more. While the bear is in the water, climbing out too, foam hides every cell that shares a side with
   its trunk.
 - At 80 by 24, the briefing leaves the bear and the 40 cells ahead of it clear, for 8 cells to each side.
+- A pause hides none of the picture that play shows. It says "Paused" below it, in a journey too.
+- Every screen names the keys that work there, and no others, within 80 by 24. Outside a journey that
+  takes two rows.
 - The colors are those of the terminal that the game draws on, wherever standard error goes.
 - With few colors, each shade of cracked ice has its own glyph, in magenta. One character stands for
   two cells. It shows water before any ice, and otherwise the cell that bears less by README.md's
@@ -78,6 +89,13 @@ None.
 - On the finish's whole map, a pixel stands for a square of cells. It shows a swim first, then the
   path, then any break: as darker ice, or with few colors as a blank. Cracks that didn't break
   through may show only in the close-up.
+
+## Other rules of a mark
+- There's one mark. `m` sets it in play or in a pause, and `b` goes back to it, paused, from there or
+  from the finish. It lasts until `r` or `n`, and its time is on the screen for as long.
+- A crossing that has gone back is practice until `r` or `n`, even if it went back no time at all, or is
+  marked again. It sets no best, and its finish says "practice".
+- Going back from a win leaves the best that it set.
 
 ## Other rules of a journey
 - The three lives are for the whole journey. A try can be given up as soon as its first gait is chosen.
