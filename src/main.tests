@@ -65,7 +65,7 @@ fn picture_of_a_run() -> List<List<Run>> {
   (until_leaving_the_screen, _) = Stdout.out.cut_bytes("\x1b[?1049l")
   var screen = tui.Pane.new(80, 24, 0)
   _ = screen.push(until_leaving_the_screen)
-  copy screen.frame(0).runs()[1..22]
+  copy screen.frame(0).runs()[1..21]
 }
 
 // The colors that any of these glyphs have.

@@ -26,14 +26,28 @@ table action_for(key: Key) -> Action? {
   else                     => none
 }
 
-const keys_in_play = "arrows steer  Space run/slide  z run  x slide  c sprawl  p pause  q quit"
+const keys_to_start = "Space run  z run  x slide  c sprawl"
+const keys_in_play = "arrows steer  Space run/slide  z run  x slide  c sprawl  p pause"
+
+// Outside a journey, the keys take two rows on every screen, so that the picture never moves.
+table upper_keys(phase: Phase) -> Str {
+  :ready    => keys_to_start
+  :playing  => keys_in_play
+  :paused   => "p go on"
+  :finished => "left/right follow the trail"
+}
+
+table lower_keys(phase: Phase) -> Str {
+  :ready => "n new ice"
+  else   => "r retry  n new ice"
+}
 
 table journey_keys(phase: Phase?) -> Str {
-  :ready    => "Space run  z run  x slide  c sprawl  q quit"
+  :ready    => keys_to_start
   :playing  => keys_in_play
-  :paused   => "p go on  r give up (costs a life)  q quit"
-  :finished => "left/right follow the trail  Enter go on  q quit"
-  none      => "r this journey again  n new journey  q quit"
+  :paused   => "p go on  r give up (costs a life)"
+  :finished => "left/right follow the trail  Enter go on"
+  none      => "r this journey again  n new journey"
 }
 
 // This runs again after every key or timer, so it changes the state only inside a handler.
@@ -43,11 +57,13 @@ pub fn show(edit app: App, palette: ColorSupport) {
 
   if app.crossing.outcome is some(outcome) {
     finish.show(app.crossing, outcome, app.viewed, app.best, palette)
-    hud.key_line("ice {app.seed}  left/right follow the trail  r retry  n new ice  q quit")
+    hud.key_line("ice {app.seed}  {upper_keys(app.phase)}")
   } else {
     show_crossing(app, palette, pause_keys: "p go on  r retry  n new ice  q quit")
-    hud.key_line(keys_in_play)
+    hud.key_line(upper_keys(app.phase))
   }
+
+  hud.key_line("{lower_keys(app.phase)}  q quit")
 }
 
 // This calls `save` whenever the journey moves on, and so before the player sees that it has.
@@ -66,7 +82,7 @@ pub fn show_journey(
     if app.crossing.outcome is some(outcome) {
       finish.show(app.crossing, outcome, app.viewed, none, palette)
     } else {
-      show_crossing(app, palette, pause_keys: journey_keys(:paused))
+      show_crossing(app, palette, pause_keys: "{journey_keys(:paused)}  q quit")
     }
 
     hud.journey_line(journey)
@@ -75,7 +91,7 @@ pub fn show_journey(
   }
 
   if save_error is some(why) { hud.save_warning(why) }
-  hud.key_line(journey_keys(journey.phase()))
+  hud.key_line("{journey_keys(journey.phase())}  q quit")
 }
 
 fn show_crossing(app: App, palette: ColorSupport, pause_keys: Str) {

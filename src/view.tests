@@ -48,7 +48,7 @@ test "the briefing leaves the bear and the ice ahead of it clear" {
     expect frame.text().contains(words)
   }
 
-  picture = screens.pixels(frame.runs()[1..22])
+  picture = screens.pixels(frame.runs()[1..21])
   screens.check_way_is_clear(picture)
   screens.check_scene(picture, player.app.crossing)
 }
@@ -122,7 +122,7 @@ test "the screen shows the ice as it is, while the bear cracks it and plates dri
 
     // A splash hides some of the ice.
     if bear.stance is not :floundering(_) {
-      screens.check_scene(screens.pixels(player.look().runs()[1..22]), player.app.crossing)
+      screens.check_scene(screens.pixels(player.look().runs()[1..21]), player.app.crossing)
     }
 
     player.app.act(:switch_to(:run))
@@ -132,7 +132,7 @@ test "the screen shows the ice as it is, while the bear cracks it and plates dri
 
 test "the legend gives each color its own advice" {
   var player = Player()
-  expect screens.legend_entries(player.look().runs()[22]) == [
+  expect screens.legend_entries(player.look().runs()[21]) == [
     (:white, "run"),
     (:purple(:lightest), "run"),
     (:pale_blue, "run, cracks"),
@@ -144,7 +144,7 @@ test "the legend gives each color its own advice" {
     (:purple(:darkest), "swim"),
   ]
 
-  expect player.look().text().lines()[22]
+  expect player.look().text().lines()[21]
     == " whole/cracked ██/██ run  ██ run, cracks  ██/██ slide  ██/██ sprawl  ██/██ swim"
 }
 
@@ -152,7 +152,7 @@ test "with few colors, the legend gives each glyph its own advice" {
   var app = App.new(1), session = ui.Session.new((80, 24))
   frame =
     session.render((edit provider) => with ui.View = edit provider { show(edit app, :ansi16) })
-  expect frame.text().lines()[22]
+  expect frame.text().lines()[21]
     == " whole/cracked ██/&& run  ▓▓ run, cracks  ▒▒/%% slide  ░░/xx sprawl  ../:: swim"
 }
 
@@ -174,6 +174,24 @@ fn Player.finish(edit self, keys: Str) -> Text {
   _ = @play(keys)
   while @app.phase is :playing { @app.tick() }
   @play("")
+}
+
+// The two rows at the bottom of the screen.
+fn Player.key_rows(edit self) -> List<Text> { @play("").lines()[22..].map(line => "{line.trim()}") }
+
+test "each screen names the keys that work there" {
+  var player = Player()
+  expect player.key_rows() == ["Space run  z run  x slide  c sprawl", "n new ice  q quit"]
+  _ = player.play("z")
+  expect player.key_rows() == [
+    "arrows steer  Space run/slide  z run  x slide  c sprawl  p pause",
+    "r retry  n new ice  q quit",
+  ]
+
+  _ = player.play("p")
+  expect player.key_rows() == ["p go on", "r retry  n new ice  q quit"]
+  _ = player.finish("p")
+  expect player.key_rows() == ["ice 1  left/right follow the trail", "r retry  n new ice  q quit"]
 }
 
 test "at the finish the clock has stopped, and the arrows follow the trail" {
