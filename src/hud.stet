@@ -2,6 +2,7 @@
 import colors { ColorSupport }
 import extra/term_ui as ui
 import extra/tui { Frame, Run, Style }
+import ./app { Phase }
 import ./bear { Stance }
 import ./crossing { Crossing, tick_length }
 import ./grade { Grade }
@@ -101,8 +102,9 @@ pub fn briefing(seed: Seed) {
   }))
 }
 
-pub fn pause_notice(keys: Str) {
-  ui.overlay(:center, () => ui.panel("Paused", padding: (1, 0), () => ui.label(keys)))
+pub fn pause_notice(phase: Phase?) -> Run? {
+  if phase != :paused { return none }
+  Run { text: " Paused ", style: Style { bold: true, reverse: true } }
 }
 
 fn gauge(filled: Int, size: Int) -> Text { "█".repeat(filled) + "·".repeat(size - filled) }
@@ -135,4 +137,10 @@ pub fn ice_legend(palette: ColorSupport) {
   legend(palette, entries, title: " whole/cracked")
 }
 
-pub fn key_line(keys: Str) { ui.label(" {keys}", style: muted) }
+// A notice goes before the keys, where it hides none of the picture.
+pub fn key_line(keys: Str, notice: Run? = none) {
+  var runs: List<Run> = [Run { text: " " }]
+  if notice is some(run) { runs.extend([run, Run { text: "  " }]) }
+  runs.push(Run { text: keys, style: muted })
+  ui.styled_text(runs, wraps: false)
+}

@@ -59,8 +59,8 @@ pub fn show(edit app: App, palette: ColorSupport) {
     finish.show(app.crossing, outcome, app.viewed, app.best, palette)
     hud.key_line("ice {app.seed}  {upper_keys(app.phase)}")
   } else {
-    show_crossing(app, palette, pause_keys: "p go on  r retry  n new ice  q quit")
-    hud.key_line(upper_keys(app.phase))
+    show_crossing(app, palette)
+    hud.key_line(upper_keys(app.phase), hud.pause_notice(app.phase))
   }
 
   hud.key_line("{lower_keys(app.phase)}  q quit")
@@ -82,7 +82,7 @@ pub fn show_journey(
     if app.crossing.outcome is some(outcome) {
       finish.show(app.crossing, outcome, app.viewed, none, palette)
     } else {
-      show_crossing(app, palette, pause_keys: "{journey_keys(:paused)}  q quit")
+      show_crossing(app, palette)
     }
 
     hud.journey_line(journey)
@@ -91,10 +91,10 @@ pub fn show_journey(
   }
 
   if save_error is some(why) { hud.save_warning(why) }
-  hud.key_line("{journey_keys(journey.phase())}  q quit")
+  hud.key_line("{journey_keys(journey.phase())}  q quit", hud.pause_notice(journey.phase()))
 }
 
-fn show_crossing(app: App, palette: ColorSupport, pause_keys: Str) {
+fn show_crossing(app: App, palette: ColorSupport) {
   hud.status_line(app.crossing)
   if app.phase is :ready { hud.briefing(app.seed) }
   ui.canvas((edit frame) => {
@@ -103,7 +103,6 @@ fn show_crossing(app: App, palette: ColorSupport, pause_keys: Str) {
   })
 
   hud.ice_legend(palette)
-  if app.phase is :paused { hud.pause_notice(pause_keys) }
 }
 
 // Caps Lock makes no difference.

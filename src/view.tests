@@ -105,6 +105,14 @@ test "a pause stops the clock and the bear" {
   expect player.play("p", 10).contains("RUN") and player.app.crossing.time() == 1s
 }
 
+test "a pause hides nothing that play shows above the keys" {
+  var player = Player()
+  _ = player.play(" ", each(0, 40, 200))
+  in_play = player.look()
+  expect not in_play.text().contains("Paused") and player.play("p").contains("Paused")
+  expect player.look().runs()[..22] == in_play.runs()[..22]
+}
+
 test "the player is warned of a swim and of the gale" {
   var player = Player()
   _ = player.play(" ")
@@ -189,7 +197,7 @@ test "each screen names the keys that work there" {
   ]
 
   _ = player.play("p")
-  expect player.key_rows() == ["p go on", "r retry  n new ice  q quit"]
+  expect player.key_rows() == ["Paused   p go on", "r retry  n new ice  q quit"]
   _ = player.finish("p")
   expect player.key_rows() == ["ice 1  left/right follow the trail", "r retry  n new ice  q quit"]
 }
@@ -283,9 +291,18 @@ test "the leg, the lives, the totals and the keys that work show before, in and 
   ]
 
   paused = traveler.play("pn\r", 5)
-  expect paused.count(line => line.contains("p go on  r give up (costs a life)  q quit")) == 2
+  expect paused[23] == "Paused   p go on  r give up (costs a life)  q quit"
   expect paused[22] == "journey 7  leg 1 of 5  3 lives  total 2.00 s, 0 swims"
   expect traveler.play("rr")[22] == "journey 7  leg 1 of 5  2 lives  total 2.00 s, 0 swims"
+}
+
+test "a pause in a journey hides nothing that play shows above the keys" {
+  var traveler = Traveler(Journey.new(7))
+  if each(false, true) { traveler.save_error = "the disk is full" }
+  _ = traveler.play("z", 40)
+  in_play = traveler.look()
+  expect not in_play.text().contains("Paused") and traveler.play("p")[23].starts_with("Paused")
+  expect traveler.look().runs()[..23] == in_play.runs()[..23]
 }
 
 test "on every leg, the briefing leaves the way clear, and the ice has its true colors" {
