@@ -7,7 +7,16 @@ import ./ice { Sheet }
 import ./terrain { Seed }
 
 // Only a journey has anywhere to `go_on` to.
-pub type Action = steer(Heading) | switch_to(Gait) | run_or_slide | pause | retry | next_ice | go_on
+pub type Action =
+  | steer(Heading)
+  | switch_to(Gait)
+  | run_or_slide
+  | pause
+  | mark
+  | go_back
+  | retry
+  | next_ice
+  | go_on
 
 // The clock runs only while the game is `playing`.
 pub type Phase = ready | playing | paused | finished
@@ -22,10 +31,13 @@ pub type App {
   pub readonly best: Duration? = none,
   // The footprint that the player is looking at, after the finish.
   pub readonly viewed: Size = 0,
+  // The crossing as it was at the moment that the player marked.
+  pub readonly mark: Crossing? = none,
 }
   claim (@phase is :finished) == (@crossing.outcome is not none)
   claim if @phase is :ready { @crossing.trail.is_empty() }
   claim if @phase is :finished { @viewed < @crossing.trail.size }
+  claim if @mark is some(marked) { marked.outcome is none and @phase is not :ready }
 
 pub App is Bytes
 
@@ -36,9 +48,11 @@ pub fn App.on(seed: Seed, take sheet: Sheet) -> App {
 }
 
 pub fn App.act(edit self, action: Action) {
-  // No key changes the ice or the clock, except by starting afresh.
+  // No key changes the ice or the clock, except by starting afresh or going back to the mark.
   claim if action is :retry | :next_ice {
     @phase is :ready
+  } else if action is :go_back and old @mark is some(marked) {
+    identical(@crossing, marked) and @phase is :paused
   } else {
     @crossing.sheet == old @crossing.sheet and @crossing.trail == old @crossing.trail
   }
@@ -56,6 +70,8 @@ pub fn App.act(edit self, action: Action) {
       :paused => @phase = :playing
       :ready | :finished => {}
     }
+    :mark => if @phase is :playing | :paused { @mark = @crossing }
+    :go_back => @go_back()
     :retry => self = App { ..App.new(@seed), best: @best }
     :next_ice => self = App.new(@seed +% 1)
     :go_on => {}
@@ -65,6 +81,11 @@ pub fn App.act(edit self, action: Action) {
 fn App.switch_to(edit self, gait: Gait) {
   if @phase is :ready { @phase = :playing }
   if @phase is :playing { @crossing.switch_to(gait) }
+}
+
+fn App.go_back(edit self) {
+  @crossing = @mark else return
+  @phase = :paused
 }
 
 pub fn App.tick(edit self) {

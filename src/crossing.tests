@@ -378,3 +378,8 @@ test "the rules hold in every tick of a whole crossing, whatever the player does
 pub fn is_in_turmoil(crossing: Crossing) -> Bool {
   crossing.wind != Wind.new() and crossing.is_adrift and crossing.bear.stance is :floundering(_)
 }
+
+// Whether cracks are growing while a plate drifts.
+pub fn is_breaking_up(crossing: Crossing) -> Bool {
+  crossing.wind != Wind.new() and not loose_ice(crossing.sheet).is_empty()
+}

@@ -94,6 +94,9 @@ pub fn Journey.act(edit self, action: Action) -> Bool {
     :retry if app.phase is :paused => enter(edit @logbook, app.crossing)
     :go_on if app.phase is :finished => {}
     :retry | :next_ice | :go_on => return false
+
+    // Going back would take time and swims out of the totals, and spare a life.
+    :mark | :go_back => return false
     :steer(_) | :switch_to(_) | :run_or_slide | :pause => {
       app.act(action)
       return false

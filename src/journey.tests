@@ -66,6 +66,24 @@ test "n and Enter do nothing in a pause" {
   expect not journey.act(each<Action>(:next_ice, :go_on)) and journey == before
 }
 
+test "m and b do nothing in a journey, so no time, swim or life comes back" {
+  var marked = Journey.new(7), plain = Journey.new(7)
+  for (action, ticks) in [
+    (Action.switch_to(:run), 80),
+    (:pause, 0),
+    (:pause, 80),
+    (:steer(:east), 1400),
+    (:go_on, 0),
+  ] {
+    marked.do([action], ticks)
+    plain.do([action], ticks)
+    expect not marked.act(:go_back) and not marked.act(:mark) and marked == plain
+  }
+
+  expect marked.logbook.lives() == 2
+    and marked.total() == (Tally { tries: 1, ticks: 1400, swims: 1 })
+}
+
 test "giving up costs a life and its time, and the last life ends the journey" {
   var journey = Journey.new(7)
   give_up(edit journey)

@@ -1,5 +1,5 @@
-import ./app { Action }
-import ./crossing
+import ./app { Action, Phase }
+import ./crossing { Crossing }
 import ./journey
 import ./logbook
 
@@ -39,6 +39,8 @@ const actions: List<Action> = [
   :steer(:east),
   :steer(:west),
   :pause,
+  :mark,
+  :go_back,
   :retry,
   :next_ice,
   :go_on,
@@ -74,6 +76,30 @@ test "a missed deadline comes back at its finish, and is counted once" {
 fn at_a_summary() -> Journey { journey.after(logbook.won_with_a_loss(7)) }
 
 test "a summary comes back with its best" { expect reopened(at_a_summary()) == at_a_summary() }
+
+// A journey as it was saved before there were marks.
+data OldApp {
+  seed: u32,
+  crossing: Crossing,
+  phase: Phase,
+  best: Duration? = none,
+  viewed: Size = 0,
+}
+
+data OldJourney { logbook: logbook.Logbook, app: OldApp? }
+
+OldJourney is bytes.Bytes
+
+test "a journey that was saved before there were marks still opens" {
+  now = in_turmoil()
+  app = now.app else panic("it goes on")
+  state = bytes.encode(OldJourney {
+    logbook: now.logbook,
+    app: OldApp { seed: app.seed, crossing: app.crossing, phase: app.phase },
+  })
+
+  expect decode(concat([title, crc.crc32(0, state).be_bytes(), state])) == now
+}
 
 expect decode("hello") is none and decode("") is none
 

@@ -20,6 +20,8 @@ table action_for(key: Key) -> Action? {
   :char('x') or :char('2') => :switch_to(:slide)
   :char('c') or :char('3') => :switch_to(:sprawl)
   :char('p') or :escape    => :pause
+  :char('m')               => :mark
+  :char('b')               => :go_back
   :char('r')               => :retry
   :char('n')               => :next_ice
   :enter                   => :go_on

@@ -239,7 +239,7 @@ test "a win shows its time as the best, and the marker under the map follows the
 test "no keys can stop the game from being drawn" (steps: List<(u8, u8)>) {
   var player = Player((40, 12))
   for (key, ticks) in steps.first_items(12) {
-    keys = [" ", "z", "x", "c", "p", "r", "n", "a", up, right, "?"]
+    keys = [" ", "z", "x", "c", "p", "m", "b", "r", "n", "a", up, right, "?"]
     expect player.play(keys[Int(key) % keys.size], ticks % 4).contains(" kg x ")
   }
 }
