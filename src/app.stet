@@ -27,12 +27,14 @@ pub type App {
   pub readonly seed: Seed,
   pub readonly crossing: Crossing,
   pub readonly phase: Phase = :ready,
-  // The quickest arrival on this ice.
+  // The quickest arrival on this ice, apart from practice.
   pub readonly best: Duration? = none,
   // The footprint that the player is looking at, after the finish.
   pub readonly viewed: Size = 0,
   // The crossing as it was at the moment that the player marked.
   pub readonly mark: Crossing? = none,
+  // Whether this crossing has gone back to a mark.
+  pub readonly is_practice: Bool = false,
 }
   claim (@phase is :finished) == (@crossing.outcome is not none)
   claim if @phase is :ready { @crossing.trail.is_empty() }
@@ -86,6 +88,7 @@ fn App.switch_to(edit self, gait: Gait) {
 fn App.go_back(edit self) {
   @crossing = @mark else return
   @phase = :paused
+  @is_practice = true
 }
 
 pub fn App.tick(edit self) {
@@ -100,7 +103,9 @@ pub fn App.tick(edit self) {
   outcome = @crossing.outcome else return
   @phase = :finished
   @viewed = @crossing.trail.size - 1
-  if outcome is :arrived { @best = min(@crossing.time(), @best else @crossing.time()) }
+  if outcome is :arrived and not @is_practice {
+    @best = min(@crossing.time(), @best else @crossing.time())
+  }
 }
 
 fn App.look_along_trail(edit self, direction: Int) {

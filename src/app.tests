@@ -120,3 +120,11 @@ test "marking and going back, at any moments, is as if the forgotten keys had ne
   for (actions, ticks) in kept { model.do(actions, ticks) }
   expect app.crossing == model.crossing and app.phase == model.phase
 }
+
+test "a crossing that has gone back sets no best, even by no time or with a new mark" {
+  var app = App.new(1)
+  app.do([:switch_to(:run), :mark, :go_back, :pause])
+  if each(false, true) { app.do([:mark, :pause, :pause]) }
+  app.arrive(25)
+  expect app.crossing.outcome == :arrived and app.is_practice and app.best is none
+}

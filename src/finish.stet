@@ -28,16 +28,26 @@ pub fn show(
   outcome: Outcome,
   viewed: Size,
   best: Duration?,
+  is_practice: Bool,
   palette: ColorSupport,
 ) {
   swims = crossing.plunges().size.with_noun("swim", "swims")
   summary = "  {hud.seconds(crossing.time())}, {swims}"
-  record = if best is some(time) { "  (best on this ice {hud.seconds(time)})" } else { "" }
+
+  // There's no room in 80 columns for both "practice" and the longer words.
+  (practice, best_words) = if is_practice {
+    ("  practice", "best")
+  } else {
+    ("", "best on this ice")
+  }
+
+  record = if best is some(time) { "  ({best_words} {hud.seconds(time)})" } else { "" }
   ui.styled_text(
     [
       Run { text: " " },
       headline(outcome),
       Run { text: summary },
+      Run { text: practice, style: hud.strong },
       Run { text: record, style: hud.muted },
     ],
     wraps: false,

@@ -9,11 +9,12 @@ fn finish_frame(
   viewed: Size = 0,
   best: Duration? = none,
   palette: ColorSupport = :true_color,
+  is_practice: Bool = false,
 ) -> Frame {
   outcome = crossing.outcome else panic("it hasn't finished")
   var session = ui.Session.new(size)
   session.render((edit provider) => with ui.View = edit provider {
-    show(crossing, outcome, viewed, best, palette)
+    show(crossing, outcome, viewed, best, is_practice, palette)
   })
 }
 
@@ -72,6 +73,21 @@ test "the finish counts every swim, and gives the time and the best time exactly
   time = (F64(crossing.trail.size) * 0.05).to_fixed(2)
   expect finish_frame(crossing, (80, 23), best: 9050ms).text().lines()[0]
     == " Safe on the pack!  {time} s, {swims}  (best on this ice 9.05 s)"
+}
+
+test "the longest top line fits in 80 columns, in practice too" {
+  sheet = Sheet.new(at => if at.x % 19 >= 10 { :sea } else { :shore })  // There's no pack.
+  var crossing = Crossing.new(sheet, Point { x: 0, y: 30 })
+  while crossing.outcome is none {
+    crossing.switch_to(:run)
+    crossing.tick()
+  }
+
+  (is_practice, ending) =
+    each((false, "(best on this ice 69.95 s)"), (true, "practice  (best 69.95 s)"))
+  screen = finish_frame(crossing, (80, 23), best: 69950ms, is_practice: is_practice).text()
+  expect screen.lines()[0] == " The wind has opened the water.  70.00 s, 9 swims  {ending}"
+  expect screen.lines()[0].size < 80  // A tenth swim would take one more.
 }
 
 test "the trail has the color that the legend gives to what the bear did there" {

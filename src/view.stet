@@ -58,7 +58,7 @@ pub fn show(edit app: App, palette: ColorSupport) {
   if app.phase is :playing and ui.every("tick", crossing.tick_length) { app.tick() }
 
   if app.crossing.outcome is some(outcome) {
-    finish.show(app.crossing, outcome, app.viewed, app.best, palette)
+    finish.show(app.crossing, outcome, app.viewed, app.best, app.is_practice, palette)
     hud.key_line("ice {app.seed}  {upper_keys(app.phase)}")
   } else {
     show_crossing(app, palette)
@@ -82,7 +82,7 @@ pub fn show_journey(
 
   if journey.app is some(app) {
     if app.crossing.outcome is some(outcome) {
-      finish.show(app.crossing, outcome, app.viewed, none, palette)
+      finish.show(app.crossing, outcome, app.viewed, none, is_practice: false, palette: palette)
     } else {
       show_crossing(app, palette)
     }

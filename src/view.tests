@@ -244,6 +244,58 @@ test "no keys can stop the game from being drawn" (steps: List<(u8, u8)>) {
   }
 }
 
+fn on_ice_7() -> Player { Player { ..Player(), app: App.new(7) } }
+
+// Goes on as a careful player does, from play or from the briefing. Returns the finish's top line.
+fn Player.win(edit self) -> Text {
+  while @app.phase is :ready | :playing {
+    @app.act(:switch_to(players.best_gait(@app.crossing)))
+    @app.act(:steer(players.best_heading(@app.crossing, 32)))
+    for _ in 0..4 { @app.tick() }
+  }
+
+  expect @app.crossing.outcome == :arrived
+  @play("").lines()[0]
+}
+
+test "going back from a missed deadline gives the same finish again, as practice" {
+  var player = on_ice_7(), unmarked = on_ice_7()
+  _ = player.play("z", 80)
+  first = player.finish("m")
+  trail = player.app.crossing.trail
+  expect first.lines()[0] == " The wind has opened the water.  70.00 s, 1 swim"
+  expect not first.contains("practice") and player.play("m") == first
+  _ = unmarked.finish("z")
+  expect player.app.crossing == unmarked.app.crossing
+
+  expect player.play("b").contains("Paused") and player.app.crossing.time() == 4s
+  expect player.finish("p").lines()[0]
+    == " The wind has opened the water.  70.00 s, 1 swim  practice"
+  expect player.app.crossing.trail == trail
+}
+
+test "a quicker win from the mark leaves the best, and a quicker one after r takes it" {
+  set_time_limit(120s)
+  var player = on_ice_7()
+  _ = player.play("cm", 60)
+  first = player.win()
+  slow = player.app.crossing.time()
+  expect first.ends_with("(best on this ice {hud.seconds(slow)})")
+    and not first.contains("practice")
+
+  _ = player.play("bp")
+  second = player.win()
+  quick = player.app.crossing.time()
+  expect quick < slow and second.starts_with(" Safe on the pack!  {hud.seconds(quick)},")
+  expect second.ends_with("  practice  (best {hud.seconds(slow)})")
+
+  expect player.play("r") == player.play("b") and player.app.mark is none
+  expect player.app.phase is :ready and player.app.best == slow
+  third = player.win()
+  expect player.app.crossing.time() < slow and not third.contains("practice")
+  expect third.ends_with("(best on this ice {hud.seconds(player.app.crossing.time())})")
+}
+
 // `saves` has each journey that was saved. While `disk_problem` is set, they fail instead.
 type Traveler {
   journey: Journey,
