@@ -107,6 +107,10 @@ pub fn pause_notice(phase: Phase?) -> Run? {
   Run { text: " Paused ", style: Style { bold: true, reverse: true } }
 }
 
+pub fn mark_notice(mark: Crossing?) -> Run? {
+  mark.map(marked => Run { text: "mark at {seconds(marked.time())}", style: strong })
+}
+
 fn gauge(filled: Int, size: Int) -> Text { "█".repeat(filled) + "·".repeat(size - filled) }
 
 // Paints that mean the same are shown together, with slashes between them.

@@ -39,9 +39,12 @@ table upper_keys(phase: Phase) -> Str {
   :finished => "left/right follow the trail"
 }
 
-table lower_keys(phase: Phase) -> Str {
-  :ready => "n new ice"
-  else   => "r retry  n new ice"
+table lower_keys(phase: Phase, has_mark: Bool) -> Str {
+  :ready    | _     => "n new ice"
+  :finished | false => "r retry  n new ice"
+  :finished | true  => "b go back  r retry  n new ice"
+  _         | false => "m mark  r retry  n new ice"
+  _         | true  => "b go back  m mark  r retry  n new ice"
 }
 
 table journey_keys(phase: Phase?) -> Str {
@@ -65,7 +68,7 @@ pub fn show(edit app: App, palette: ColorSupport) {
     hud.key_line(upper_keys(app.phase), hud.pause_notice(app.phase))
   }
 
-  hud.key_line("{lower_keys(app.phase)}  q quit")
+  hud.key_line("{lower_keys(app.phase, app.mark is not none)}  q quit", hud.mark_notice(app.mark))
 }
 
 // This calls `save` whenever the journey moves on, and so before the player sees that it has.

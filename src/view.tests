@@ -193,13 +193,26 @@ test "each screen names the keys that work there" {
   _ = player.play("z")
   expect player.key_rows() == [
     "arrows steer  Space run/slide  z run  x slide  c sprawl  p pause",
-    "r retry  n new ice  q quit",
+    "m mark  r retry  n new ice  q quit",
   ]
 
   _ = player.play("p")
-  expect player.key_rows() == ["Paused   p go on", "r retry  n new ice  q quit"]
+  expect player.key_rows() == ["Paused   p go on", "m mark  r retry  n new ice  q quit"]
   _ = player.finish("p")
   expect player.key_rows() == ["ice 1  left/right follow the trail", "r retry  n new ice  q quit"]
+}
+
+test "while there's a mark, each screen shows its time and names b" {
+  var player = Player()
+  _ = player.play("c")
+  for _ in 0..1399 { player.app.tick() }
+  for keys in ["m", "p", "b"] {
+    _ = player.play(keys)
+    expect player.key_rows()[1] == "mark at 69.95 s  b go back  m mark  r retry  n new ice  q quit"
+  }
+
+  _ = player.finish("p")
+  expect player.key_rows()[1] == "mark at 69.95 s  b go back  r retry  n new ice  q quit"
 }
 
 test "at the finish the clock has stopped, and the arrows follow the trail" {
@@ -256,6 +269,53 @@ fn Player.win(edit self) -> Text {
 
   expect @app.crossing.outcome == :arrived
   @play("").lines()[0]
+}
+
+test "m and b do nothing at the briefing, and nor does b with no mark" {
+  var player = on_ice_7()
+  briefing = player.play("")
+  expect player.play("m") == briefing and player.play("b") == briefing and player.app == App.new(7)
+  running = player.play("z", 40)
+  expect player.play("b") == running and running.contains("RUN") and not running.contains("mark at")
+  expect not player.play("", 1).contains("Paused") and player.app.crossing.time() == 2050ms
+}
+
+test "b goes back to before a fall, with all of the picture to see, and the bear falls as before" {
+  set_time_limit(120s)
+  var player = on_ice_7()
+  _ = player.play("z", 80)
+  expect player.play(each("m", "M")).contains("mark at 4.00 s")
+  at_mark = player.look()
+  expect player.play("", 80).contains("swims 1") and player.app.crossing.time() == 8s
+  fallen = player.app.crossing
+
+  for key in ["b", "B"] {
+    lines = player.play(key, 5).lines().map(line => "{line.trim()}")
+    expect lines[0].starts_with("RUN") and lines[0].ends_with("66 s left  swims 0")
+    expect lines[22].starts_with("Paused") and lines[23].starts_with("mark at 4.00 s")
+    expect player.look().runs()[..22] == at_mark.runs()[..22]
+    _ = player.play("p", 80)
+    expect player.app.crossing == fallen
+  }
+}
+
+test "a mark in a pause replaces the last one, and the game stays paused" {
+  var player = on_ice_7()
+  _ = player.play("z", 80)
+  _ = player.play("m", 80)
+  paused = player.play("pm", 5)
+  expect paused.contains("Paused") and paused.contains("mark at 8.00 s")
+  _ = player.play("p", 80)
+  expect player.app.crossing.time() == 12s and player.play("b") == paused
+  expect player.app.crossing.bear.is_in_water() and paused.contains("62 s left  swims 1")
+}
+
+test "fresh ice clears the mark, and ends the practice" {
+  var player = on_ice_7()
+  _ = player.play("z", 20)
+  (key, seed) = each(("r", u32(7)), ("n", u32(8)))
+  expect not player.play("mb{key}b").contains("mark") and player.app == App.new(seed)
+  expect not player.play("zb", 1).contains("mark at") and player.app.phase is :playing
 }
 
 test "going back from a missed deadline gives the same finish again, as practice" {
@@ -337,7 +397,7 @@ test "the leg, the lives, the totals and the keys that work show before, in and 
     "Space run  z run  x slide  c sprawl  q quit",
   ]
 
-  expect traveler.play("crn\r", 40)[22..] == [
+  expect traveler.play("cmbrn\r", 40)[22..] == [
     "journey 7  leg 1 of 5  3 lives  total 2.00 s, 0 swims",
     "arrows steer  Space run/slide  z run  x slide  c sprawl  p pause  q quit",
   ]

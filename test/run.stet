@@ -29,6 +29,10 @@ fn main() {
   wait_for(terminal, edit screen, "SPRAWL")
   terminal.add(" ".bytes)
   wait_for(terminal, edit screen, "225 kg x 2")
+  terminal.add("m".bytes)
+  wait_for(terminal, edit screen, "mark at ")
+  terminal.add("b".bytes)
+  wait_for(terminal, edit screen, "Paused")
   terminal.add("q".bytes)
 
   // Read to the end, since it can't end while the terminal's buffer is full.
