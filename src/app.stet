@@ -59,6 +59,29 @@ pub fn App.act(edit self, action: Action) {
     @crossing.sheet == old @crossing.sheet and @crossing.trail == old @crossing.trail
   }
 
+  // Marking keeps the crossing as it is now, in play or in a pause, and changes nothing else.
+  claim if action is :mark {
+    if old @phase is :playing | :paused {
+      identical(self, App { ..old self, mark: old @crossing })
+    } else {
+      identical(self, old self)
+    }
+  }
+
+  claim if action is :go_back {
+    if old @mark is none { identical(self, old self) } else { @is_practice }
+  }
+
+  // Only fresh ice clears the mark or ends the practice, and only new ice loses the best.
+  claim if action is :retry | :next_ice {
+    @mark is none and not @is_practice
+  } else {
+    (action is :mark or identical(@mark, old @mark))
+      and (action is :go_back or @is_practice == old @is_practice)
+  }
+
+  claim action is :next_ice or @best == old @best
+
   match action {
     :steer(goal) => match @phase {
       :ready | :paused => {}
@@ -98,6 +121,20 @@ pub fn App.tick(edit self) {
     identical(self, old self)
   }
 
+  claim identical(@mark, old @mark) and @is_practice == old @is_practice
+
+  // The best changes only at an arrival that isn't practice, and then only for a quicker time.
+  claim @best
+    == if old @phase is :playing and @crossing.outcome == :arrived and not @is_practice {
+      if old @best is some(earlier) and earlier <= @crossing.time() {
+        earlier
+      } else {
+        @crossing.time()
+      }
+    } else {
+      old @best
+    }
+
   if @phase is not :playing { return }
   @crossing.tick()
   outcome = @crossing.outcome else return
@@ -110,4 +147,24 @@ pub fn App.tick(edit self) {
 
 fn App.look_along_trail(edit self, direction: Int) {
   @viewed = (@viewed + direction * footprints_per_look).clamp(0, @crossing.trail.size - 1)
+}
+
+spec fn are_in_step(a: App, b: App) -> Bool {
+  a.seed == b.seed and a.phase == b.phase and identical(a.crossing, b.crossing)
+}
+
+// No mark, best or practice has any bearing on what a key or a tick does to a crossing, unless the
+// key goes back. So a mark changes nothing, and nor does anything that's been forgotten.
+pub fn stay_in_step(take a: App, take b: App, key: Action?) -> ProofOnly<Bool> {
+  claim if are_in_step(old a, old b) and key != :go_back { result }
+
+  if key is some(action) {
+    a.act(action)
+    b.act(action)
+  } else {
+    a.tick()
+    b.tick()
+  }
+
+  proof_only(are_in_step(a, b))
 }

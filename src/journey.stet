@@ -88,6 +88,7 @@ pub fn Journey.act(edit self, action: Action) -> Bool {
 
   claim @logbook.best == old @logbook.best
   claim if not result { @logbook == old @logbook }
+  claim if action is :mark | :go_back { identical(self, old self) }
 
   edit app = @app else return @begin_another(action)
   match action {
