@@ -19,6 +19,7 @@ ice in shades.
 | z, x, c (or 1, 2, 3) | Run, slide, sprawl |
 | Arrows (or w, a, s, d) | Turn an eighth of a circle toward that side. At the finish, left and right follow the trail |
 | p or Esc | Pause |
+| m, b | Mark this moment, go back to the mark. Not in a journey |
 | r, n, q | Retry this ice, try new ice, quit. A journey has its own uses for r and n, below |
 
 The bear weighs 450 kg. Running puts that on 2 paws, sliding on 15 cells of belly, and sprawling on
@@ -44,6 +45,15 @@ beside the whole ice that bears the same gait.
 
 A bear that falls in flounders, swims until it finds ice that will bear it, and climbs out sprawling.
 Gray ice or better will do. It has a rim of foam for as long as it's in the water.
+
+## A mark
+To try a hard stretch again, press `m` before it, in play or in a pause. `b` goes back to that moment,
+paused, from play, a pause or the finish, and forgets all that came after. There's one mark, and its time
+is on the bottom line. It stays until `m` replaces it, or `r` or `n` brings fresh ice.
+
+A crossing that has gone back is practice. Its finish says so, and it sets no best.
+
+A journey has no marks, since every second, swim and life counts there.
 
 ## A journey
 `--journey FILE` plays the journey that's kept in FILE. If there's no such file it starts one, numbered
@@ -91,7 +101,8 @@ tests repeat only a sample.
 - A cell weakens or breaks exactly when the loads on it, the bear's and the wind's together, exceed
   its remaining strength. No load changes anything else, or makes ice stronger.
 - A tick does nothing to the ice but any drift that's due, and then that rule, with the loads of
-  this crossing's bear and wind. No key changes the ice, except by starting afresh.
+  this crossing's bear and wind. No key changes the ice, except by starting afresh or going
+  back to a mark.
 - How fast overloaded ice gives way, and where and how hard the wind pulls, are only tested.
 
 **Drifting**
@@ -112,11 +123,24 @@ tests repeat only a sample.
 
 **The finish**
 - A crossing is won exactly when the bear's center is on the pack by the deadline. It's lost only at
-  the deadline, and its outcome never changes after that.
+  the deadline, and its outcome never changes after that, unless the player goes back to a mark.
 - Each tick adds 50 ms to the time, and the bear's place and pose to the trail. The clock stands
   still before the start, in a pause and at the finish.
 - A swim is counted exactly when a bear that was out of the water ends a tick in it.
-- That the deadline is at 70 s, the best time, and what the finish's screen shows, are only tested.
+- The best time changes only at an arrival that isn't practice, and then exactly if it's the first or
+  quicker. Only new ice forgets it.
+- That the deadline is at 70 s, and what the finish's screen shows, are only tested.
+
+**A mark**
+- Marking in play or in a pause keeps the whole crossing as it is then, and changes nothing else. Before
+  the start and at the finish it does nothing.
+- Going back gives that very crossing, paused, and makes it practice. With no mark it does nothing.
+- Only marking again or fresh ice changes the mark, and only fresh ice ends the practice.
+- Two games at the same point of the same crossing, and both in play or both paused, are still alike after
+  the same tick, or any same key but going back, whatever their marks and bests. So marking doesn't change
+  a crossing, and after going back the same keys at the same ticks repeat it.
+- In a journey, marking and going back change nothing.
+- Which keys do these things, and what the screen shows of them, are only tested.
 
 **A journey**
 - A try is entered in the logbook once, as it ends or is given up, with its crossing's own time and
@@ -143,6 +167,7 @@ tests repeat only a sample.
   They send the bear over ice of every thickness, to see that it bears what its color says. They
   check that the four purples are far apart, that each glyph has its tint with few colors, and that
   the colors don't depend on where standard error goes.
+- That a pause hides none of the picture, and which keys each screen names.
 - Where the briefing is, and the foam around a swimmer, from every heading.
 - Keeping a journey. The tests leave in each way while cracks grow, a plate drifts and the bear
   flounders, and compare the rest of the try tick for tick. They cut saves short, fail the disk or cut
@@ -161,7 +186,7 @@ Indexes and arithmetic that the compiler can't prove safe are checked as the gam
 | bear, motion, pose, weight | The bear's gaits, movement, shapes and load |
 | proofs/paws | Why a runner's paws stay near it |
 | wind, cracks | Gusts, the gale, and cracks that grow |
-| crossing, app | One attempt, and a sitting of several |
+| crossing, app | One attempt, and a sitting of several, with its mark and its best |
 | logbook, journey | A journey's tries, lives and best, and going from one try to the next |
 | saved, save_file | A journey as bytes, and the locked file that it's kept in |
 | main, view, hud, finish, summary, scene, picture | The terminal, the keys and the drawing |
