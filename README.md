@@ -88,38 +88,41 @@ The players are in src/players.tests. The one that studies searches ahead, with 
 tests repeat only a sample.
 
 ## What's proved
+The game moves in ticks of 50 ms, and the proofs say what a tick or a player's action does. They don't
+cover the terminal: which key is which action, when ticks and keys are taken, or what the screens show.
+
 **The bear's weight**
 - In every tick, the loads that the bear puts on the cells it touches add up to its whole weight,
   and press on the ice once.
 - Unless it's in the water, those are exactly the solid cells under its planted paws or its body, and
   there's at least one. In the water, they're among the cells that it floats in.
-- None of them is more than 8 rows or columns from the bear's center, or 5 if it isn't running. The
+- No such cell is more than 8 rows or columns from the bear's center, or 5 if it isn't running. The
   first limit rests on a bound on sines and cosines, which is checked on every call.
 - The shapes of the poses, which pose each gait has, and just where a paw lands, are only tested.
 
 **Cracking**
 - A cell weakens or breaks exactly when the loads on it, the bear's and the wind's together, exceed
   its remaining strength. No load changes anything else, or makes ice stronger.
-- A tick does nothing to the ice but any drift that's due, and then that rule, with the loads of
-  this crossing's bear and wind. No key changes the ice, except by starting afresh or going
-  back to a mark.
+- In a tick, any drift that's due comes first, and then that cracking. Nothing else happens to the ice.
+  No key changes it, except by starting afresh or going back to a mark.
 - How fast overloaded ice gives way, and where and how hard the wind pulls, are only tested.
 
 **Drifting**
 - The ice drifts every 0.4 s. The cells that move are exactly those with no path of unbroken ice to
-  the shore or the pack.
+  the shore or the pack. Cracked ice counts as unbroken until it gives way.
 - Each moves one cell downwind unchanged, unless it would leave the map, or would come to lie beside
   fast ice, the shore or the pack. Then it's lost, so a plate never joins on again.
-- A drift carries the bear exactly when more than half of the cells it touches are loose. That it's
-  carried one cell downwind, which cells count just after its last footing has broken, and that
-  growing cracks go with their plates, aren't proved.
+- A drift carries the bear exactly when more than half of the cells it touches are loose.
+- It isn't proved that the bear then moves one cell downwind, or that growing cracks go with their
+  plates. Nor is it proved which cells the bear touches just after its last footing has broken.
 
 **Color**
-- Whole ice gets the paint for running, sliding or sprawling by whether it bears the weight spread
-  over 2, 15 or 30 cells. Exactly the cracked ice is painted as cracked, and water and land as such.
-- Cracked ice gets one of four paints by the strength that it has left, as in the table above.
-- The color of each paint, where a cell is drawn, the legend, the line between pale blue and blue,
-  and that pale blue ice holds a runner, are only tested.
+- Whole ice is classed by the hardest gait that it bears unharmed: a run on 2 cells, a slide on 15, a
+  sprawl on 30, or none. Pale blue and blue both count as a slide here.
+- Cracked ice is classed as one of the four purples, by the strength that it has left, as in the table
+  above. Whole ice, cracked ice, water and land are never taken for one another.
+- What reaches the screen is only tested: each class's color or glyph, where a cell is drawn, and the
+  legend. So are the line between pale blue and blue, and that pale blue ice holds a runner.
 
 **The finish**
 - A crossing is won exactly when the bear's center is on the pack by the deadline. It's lost only at
@@ -129,34 +132,35 @@ tests repeat only a sample.
 - A swim is counted exactly when a bear that was out of the water ends a tick in it.
 - The best time changes only at an arrival that isn't practice, and then exactly if it's the first or
   quicker. Only new ice forgets it.
-- That the deadline is at 70 s, and what the finish's screen shows, are only tested.
+- That the deadline is at 70 s, that a retry is on the same ice, and what the finish's screen shows, are
+  only tested.
 
 **A mark**
 - Marking in play or in a pause keeps the whole crossing as it is then, and changes nothing else. Before
   the start and at the finish it does nothing.
 - Going back gives that very crossing, paused, and makes it practice. With no mark it does nothing.
 - Only marking again or fresh ice changes the mark, and only fresh ice ends the practice.
-- Two games at the same point of the same crossing, and both in play or both paused, are still alike after
-  the same tick, or any same key but going back, whatever their marks and bests. So marking doesn't change
-  a crossing, and after going back the same keys at the same ticks repeat it.
+- Until you go back, a mark has no effect on the crossing. After you do, the same keys at the same ticks
+  give the same crossing as they did from the mark.
 - In a journey, marking and going back change nothing.
-- Which keys do these things, and what the screen shows of them, are only tested.
 
 **A journey**
-- A try is entered in the logbook once, as it ends or is given up, with its crossing's own time and
-  swims. The totals are the sums over those tries and the one in progress. Each tick of play adds one
-  tick and that tick's swims, and no key changes them, except by beginning another journey.
+- A try is counted once, as it ends or is given up, with its own time and swims. The totals are the
+  sums over those tries and the one in progress. No key changes them before the summary.
 - Each missed deadline or given-up try costs exactly one of the three lives, and nothing else does.
   The journey is won exactly at five wins, and lost exactly at no lives.
 - Only a won journey takes the best, exactly when it's quicker. No key loses the best.
-- Scaling leaves land and water alone, and makes whole ice of the scaled thickness, rounded down to no
-  less than 1 mm. So what's proved of color holds on every leg. That it's at most 250 mm is checked on
-  every call.
-- The bytes of a save read back as the very same journey. Coming back only pauses a try in play.
-- A save gets the file's name only after it has been locked, written and synced. A game without
-  `--journey` uses no files.
-- Which ice and percentage each leg has, each leg's own totals, what the screens show, when it's saved,
-  and which files are refused, are only tested.
+- Scaling for a leg leaves land and water alone. Ice stays whole, and its thickness is rounded down to no
+  less than 1 mm. That it's at most 250 mm is checked on every call. What's proved of color holds on
+  every leg.
+- A journey that's turned into bytes reads back as the very same journey. Coming back pauses a try that
+  was in play, and changes nothing else.
+- A save replaces the file only after a lock, a write and a sync to disk have all succeeded. The proof
+  doesn't say what's written, or in what order. So it's only tested that a kill or a power cut leaves a
+  whole save.
+- A game without `--journey` uses no files.
+- Which ice and percentage each leg has, each leg's own totals, what `r` and `n` begin at the summary,
+  when a journey is saved, and which files are refused, are only tested.
 
 ## What's only tested
 - The bear's speeds, and when it falls in and climbs out. The tests send a swimmer at even, uneven and
