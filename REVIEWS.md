@@ -60,3 +60,55 @@ from it.
   after a rename; a save from before marks; and the last seed.
 - Too odd to count: `--journey /dev/tty` hangs, and a link to a missing `name/` starts a journey that can't be
   saved again.
+
+## 2027-01-09, of 13b8527
+Two more bugs, both small, both in the journey's file, and both seen in the built program. The code hasn't
+changed since the review above, so I looked where that one didn't, and didn't try its three bugs again.
+
+### Bug 4: no save works once FILE has been moved and a link left in its place
+- **Input:** `--journey trip --seed 7`, and press `z`. In another shell, run
+  `mkdir keep; mv trip keep/trip; ln -s keep/trip trip`, as one does to put a file in a synced folder. Press
+  `p`, `r`, `q`, and open `trip` again.
+- **Right:** 2 lives, and the time of the try that was given up. NOTES.md says that if FILE is "replaced during
+  play, the next save puts the journey back", unless another game has the name. It also says that a link's
+  journey is kept in the file that it leads to, and the same link works if it's there at the start.
+- **Seen:** every save fails with "access is denied", on the screen too, and `q` exits with 1. The journey
+  reopens with 3 lives and "total 0.00 s", so all play since the last save before the move is lost.
+- It's the same with a link to a file in the same folder.
+
+### Bug 5: FILE is created though there's no terminal to read keys from
+- **Input:** on a terminal, with no file `trip`, run `tmp/main --journey trip --seed 7 < /dev/null`. Then run it
+  again without the `< /dev/null`.
+- **Right:** the first exits with 1 and leaves nothing, and the second starts journey 7. NOTES.md says "With no
+  terminal to play on, no FILE is created". That does hold when the output isn't a terminal.
+- **Seen:** the first says "can't use the terminal: the path or the operation is invalid" and exits with 1, but
+  leaves a journey in `trip`. So the second exits with 2: "--seed is only for a new journey, and FILE exists".
+- It's the same with input from a pipe, with input closed, and when a script starts the game with `&`.
+
+### For the owner to decide
+- **Should a bear that gets up to run on whole pale blue ice ever fall through it?** README.md says that it
+  bears a run, and the briefing says "Run on pale ice to build up speed". With `--seed 9690`, press `z`, then
+  `c` at 2.80 s, then `z` at 5.50 s (5.30 s and 5.80 s do it too). The bear falls in 1.2 s later, in the middle
+  of the floe. Every paw landed on a cell that was whole and pale blue when it got up, but a slow start keeps
+  it among its own cracks. Seeds 565 and 1266 do the same. It's rare: of about 200 straight starts from a
+  sprawl on each leg's pale blue ice, 2 fell in on leg 5 and none on the others. On an even sheet of the
+  thinnest pale blue, 90 mm, 95 of 240 did, and from 100 mm up none. I didn't count it as a bug, since the
+  spec wants each step's cracks to change what the ice bears.
+- **Should keys that weren't meant as `r` or `b` cost a life or a crossing?** Alt-R in a journey's play is read
+  as Esc and `r`, so it gives up the try at one stroke. And if a slow link delivers the down arrow's Esc 80 ms
+  before its `[B`, that's read as a pause and `b`, so the game goes back to the mark.
+
+### What else I tried, and found no bug in
+- **A whole won journey** in the built game, with the careful player's keys, quitting and reopening in the
+  middle of each leg, at each finish and at the summary. Each reopened screen was the same, and each leg's time
+  and swims matched an unbroken run. The total and the best were right, and the best outlasted `n` and a loss.
+- **The ticket's cases 5 and 6** in the built game: a win, a quicker one in practice, and a quicker one after `r`.
+- **Saves:** 150 kills during bursts of saves, each of which left a whole journey and no stray file. A second
+  game was refused all 50 times. A save keeps the file's mode and owner. Paths with `..` after a link, devices,
+  a file emptied during play, and a folder renamed during play, where the save fails and says so.
+- **Keys:** function and keypad keys, arrows with Shift or Ctrl, pastes, terminal replies, text that isn't
+  ASCII, a held arrow, and 1,000 presses of `n` at once.
+- **Terminals:** 13 mixes of `TERM`, `NO_COLOR` and the like, and play at sizes from 0 by 0 to 500 by 140. The
+  clock keeps real time up to 240 by 67, and beyond that the game may slow. Being stopped costs no time.
+- **The ice:** in 300 scripted crossings, a plate carried the bear in 161, and in 191 at least 100 cells were
+  adrift at once before the gale. So plates do come loose in ordinary play.
