@@ -1,41 +1,7 @@
 #!/usr/bin/env python3
 """Leaves a journey in the built program, PROGRAM, in the ways that only a real terminal can show."""
-import fcntl, os, pty, re, select, shutil, signal, struct, subprocess, termios, time
-
-PROGRAM = os.environ["PROGRAM"]
-
-
-class Game:
-    def __init__(self, *arguments):
-        self.pid, self.terminal = pty.fork()
-        if self.pid == 0:
-            fcntl.ioctl(0, termios.TIOCSWINSZ, struct.pack("HHHH", 24, 80, 0, 0))
-            os.execve(PROGRAM, [PROGRAM, *arguments], {"TERM": "xterm"})
-
-    def press(self, keys, pattern):
-        """Types the keys, and returns the first match in what's drawn from then on."""
-        os.write(self.terminal, keys)
-        output, deadline = b"", time.monotonic() + 20
-        while not (found := re.search(pattern, output)):
-            assert time.monotonic() < deadline, (pattern, output[-2000:])
-            if select.select([self.terminal], [], [], 0.2)[0]:
-                output += os.read(self.terminal, 65536)
-            elif output:
-                os.write(self.terminal, b"\x0c")  # Ctrl-L draws all of the screen, not just changes.
-        return found
-
-    def leave(self, way):
-        """Returns the exit code, or minus the signal that ended the game."""
-        if way != "close":
-            os.write(self.terminal, way) if isinstance(way, bytes) else os.kill(self.pid, way)
-            try:
-                while os.read(self.terminal, 65536):
-                    pass
-            except OSError:
-                pass  # The game has ended.
-        os.close(self.terminal)
-        return os.waitstatus_to_exitcode(os.waitpid(self.pid, 0)[1])
-
+import os, shutil, signal, subprocess
+from game import PROGRAM, Game
 
 signal.alarm(100)  # Ending this script closes each game's terminal.
 
