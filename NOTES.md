@@ -25,6 +25,8 @@ going back costs, and whether a practice win counts as a leg.
 10. After going back to a mark, the same keys at the same moments give the same crossing as they did
     from the mark.
 11. Marking alone changes nothing about a crossing or its result.
+12. A slow or stalled terminal slows the game, and never runs the clock on unseen. The clock is never
+    more than 1 s ahead of the last picture that the terminal has taken whole.
 
 ## Other rules
 - Ice that's h cm thick bears h² kg on a cell. Overloaded ice loses a twelfth of the excess in each
@@ -78,8 +80,8 @@ going back costs, and whether a practice win counts as a leg.
   table of purples, or the cracked one on a tie. So pale blue ice counts as bearing a slide.
 - A crossing needn't take a change of gait. On the odd seed, running straight ahead and swimming the
   rest wins within the 70 s.
-- The clock starts at the first gait that's chosen. It counts ticks, so a slow terminal slows the
-  game and costs the player no time.
+- The clock starts at the first gait that's chosen. It counts ticks, and each waits until the terminal
+  has taken the picture before it. So a slow terminal skips no pictures, and costs the player no time.
 - Outside a journey, new ice is the next seed, the best time lasts only through retries, and nothing is
   saved.
 - The finish draws the bear's path where it went, over the ice as it ended. Cracks in a plate that

@@ -12,6 +12,12 @@ plates drift away. The finish shows the time, the swims and the broken trail.
 It's best with 256 colors or more and at least 80 by 24 characters. With fewer colors, it draws the
 ice in shades.
 
+A slow terminal slows the game, and one that has stalled stops it. When it comes back, play goes on from
+there, and keys that were typed meanwhile count in order. But the game can't know of output that a link
+has accepted and not yet shown. So the clock can be ahead of your screen by as many pictures as the link
+holds. A pseudo-terminal's 20 KB are about 0.25 s of running with 256 colors, but several seconds of
+sprawling with few colors, and SSH may hold much more.
+
 ## Playing
 | Key | What it does |
 |-|-|
@@ -193,4 +199,5 @@ Indexes and arithmetic that the compiler can't prove safe are checked as the gam
 | crossing, app | One attempt, and a sitting of several, with its mark and its best |
 | logbook, journey | A journey's tries, lives and best, and going from one try to the next |
 | saved, save_file | A journey as bytes, and the locked file that it's kept in |
+| display | What the terminal has yet to take |
 | main, view, hud, finish, summary, scene, picture | The terminal, the keys and the drawing |

@@ -68,12 +68,12 @@ NearEnd is Stdout {
 // Types each of the keys at its time, at 80 by 24 with 256 colors.
 pub fn play(arguments: Str, trouble: Trouble, keys: [(Duration, Str)]) -> Sitting {
   with Env = FakeEnv.new(),
-    Log = FakeLog.new(),
-    Signals = FakeSignals.new(),
-    Stdin = FakeStdin { input: [], stays_open: true },
-    Terminal = FakeTerminal.new(),
-    FarEnd = Link { trouble, opened: Clock.monotonic() },
-    Stdout = NearEnd {} {
+      Log = FakeLog.new(),
+      Signals = FakeSignals.new(),
+      Stdin = FakeStdin { input: [], stays_open: true },
+      Terminal = FakeTerminal.new(),
+      FarEnd = Link { trouble, opened: Clock.monotonic() },
+      Stdout = NearEnd {} {
     Env.arguments = arguments.words().map(word => copy word)
     Env.vars["TERM"] = "xterm-256color"
     for (time, typed) in keys { Stdin.after(time, typed) }

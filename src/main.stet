@@ -9,6 +9,7 @@ import terminal { NoTerminal }
 import unix { SignalKind }
 import extra/term_ui as ui
 import ./app { App }
+import ./display { Display }
 import ./journey { Journey }
 import ./save_file { Refusal, SaveFile }
 import ./terrain { Seed }
@@ -46,11 +47,14 @@ fn play_crossings(seed: Seed) -> u8 {
 
   var app = App.new(seed)
   palette = terminal.palette(:output)
-  (ending, received) = terminal.full_screen(time_to_stop, screen => with ScreenIo = screen.io() {
-    ui.run(edit app, screen_options, (edit draft, edit provider) => with ui.View = edit provider {
-      view.show(edit draft, palette)
-    })
-  }) catch e {
+  (ending, received) = terminal.full_screen(
+    time_to_stop,
+    screen => with ScreenIo = screen.io(), ScreenIo = Display {} {
+      ui.run(edit app, screen_options, (edit draft, edit provider) => with ui.View = edit provider {
+        view.show(edit draft, palette)
+      })
+    },
+  ) catch e {
     return io.report(1, "bear: can't use the terminal: {e}")
   }
 
@@ -90,21 +94,27 @@ fn open_journey(path: Path, seed: Seed?) -> u8 {
 fn play_journey(take file: SaveFile, take journey: Journey, is_new: Bool) -> u8 {
   var save_error: Text? = none
   palette = terminal.palette(:output)
-  (ending, received) = terminal.full_screen(time_to_stop, screen => with ScreenIo = screen.io() {
-    // An open file can't be copied, as `ui.run` would need.
-    left_by = ui.run_without_undo(screen_options, (edit provider) => with ui.View = edit provider {
-      view.show_journey(
-        edit journey,
-        edit save_error,
-        palette,
-        now => failure_of(() => file.save(now)),
+  (ending, received) = terminal.full_screen(
+    time_to_stop,
+    screen => with ScreenIo = screen.io(), ScreenIo = Display {} {
+      // An open file can't be copied, as `ui.run` would need.
+      left_by = ui.run_without_undo(
+        screen_options,
+        (edit provider) => with ui.View = edit provider {
+          view.show_journey(
+            edit journey,
+            edit save_error,
+            palette,
+            now => failure_of(() => file.save(now)),
+          )
+        },
       )
-    })
 
-    // This comes before the terminal is put back, since that may be gone or stuck.
-    save_error = as_cleanup(() => failure_of(() => file.save(journey)))
-    left_by
-  }) catch e {
+      // This comes before the terminal is put back, since that may be gone or stuck.
+      save_error = as_cleanup(() => failure_of(() => file.save(journey)))
+      left_by
+    },
+  ) catch e {
     if is_new and e is NoTerminal(_) { file.discard() }
     return io.report(1, "bear: can't use the terminal: {e}")
   }

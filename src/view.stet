@@ -4,6 +4,7 @@ import extra/term_ui as ui
 import extra/tui { Key }
 import ./app { Action, App, Phase }
 import ./crossing
+import ./display { Backlog }
 import ./finish
 import ./hud
 import ./journey { Journey }
@@ -55,10 +56,16 @@ table journey_keys(phase: Phase?) -> Str {
   none      => "r this journey again  n new journey"
 }
 
+// The timer beats on while a slow or stalled terminal is still taking a picture. Those beats are
+// dropped, so that the clock never runs on unseen.
+fn is_tick_due() -> Bool {
+  ui.every("tick", crossing.tick_length) and Backlog.is_empty()
+}
+
 // This runs again after every key or timer, so it changes the state only inside a handler.
 pub fn show(edit app: App, palette: ColorSupport) {
   handle_keys(action => app.act(action))
-  if app.phase is :playing and ui.every("tick", crossing.tick_length) { app.tick() }
+  if app.phase is :playing and is_tick_due() { app.tick() }
 
   if app.crossing.outcome is some(outcome) {
     finish.show(app.crossing, outcome, app.viewed, app.best, app.is_practice, palette)
@@ -80,8 +87,7 @@ pub fn show_journey(
   save: fn(Journey) -> Text?,
 ) {
   handle_keys(action => if journey.act(action) { save_error = save(journey) })
-  is_tick_due = journey.phase() == :playing and ui.every("tick", crossing.tick_length)
-  if is_tick_due and journey.tick() { save_error = save(journey) }
+  if journey.phase() == :playing and is_tick_due() and journey.tick() { save_error = save(journey) }
 
   if journey.app is some(app) {
     if app.crossing.outcome is some(outcome) {
