@@ -30,6 +30,12 @@ class Game:
             if bytes_per_second and select.select([self.terminal], [], [], 0)[0]:
                 os.read(self.terminal, bytes_per_second // 10)
 
+    def stop_output(self):
+        """Stalls the terminal at once, with no room left in its buffer."""
+        games_end = os.open(f"/proc/{self.pid}/fd/1", os.O_WRONLY | os.O_NOCTTY)
+        termios.tcflow(games_end, termios.TCOOFF)
+        os.close(games_end)
+
     def leave(self, way):
         """Returns the exit code, or minus the signal that ended the game."""
         if way != "close":

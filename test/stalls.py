@@ -1,6 +1,6 @@
 #!/usr/bin/env python3
 """Plays the built program on a real terminal that's slow, or that stops taking output."""
-import multiprocessing, os, signal
+import multiprocessing, os, signal, time
 from game import Game
 
 PAUSED = rb"(?s)3 lives  total ([\d.]+) s, 0 swims.*Paused"
@@ -39,11 +39,51 @@ def the_clock_waits_and_then_goes_on(bytes_per_second):
     assert game.leave(b"q") == 0
 
 
+def signal_and_never_read_again(game, kind):
+    os.kill(game.pid, kind)
+    time.sleep(5)
+    os.kill(game.pid, signal.SIGKILL)
+
+
+def a_signal_in_a_stall_keeps_the_try(kind):
+    game = running_for_a_second("--journey", "trip")
+    game.take_slowly(2, 0)
+    signal_and_never_read_again(game, kind)
+    expect_paused_early(Game("--journey", "trip"))
+
+
+def a_signal_keeps_a_pause_whatever_came_before_it(before):
+    game = running_for_a_second("--journey", "trip")
+    total = game.press(b"p", PAUSED)[1]
+    game.stop_output()
+    os.write(game.terminal, before) if isinstance(before, bytes) else os.kill(game.pid, before)
+    time.sleep(1)
+    signal_and_never_read_again(game, signal.SIGTERM)
+    assert Game("--journey", "trip").press(b"", PAUSED)[1] == total
+
+
+def a_terminal_that_comes_back_after_a_signal_is_put_back():
+    game = running_for_a_second("--journey", "trip")
+    game.take_slowly(2, 0)
+    os.kill(game.pid, signal.SIGTERM)
+    time.sleep(1)
+    game.press(b"", rb"\x1b\[\?1049l")
+    assert game.leave(b"") == -signal.SIGTERM
+    expect_paused_early(Game("--journey", "trip"))
+
+
 CASES = [
     (a_key_in_a_stall_stops_the_clock, b"p"),
     (a_key_in_a_stall_stops_the_clock, b"q"),
     (the_clock_waits_and_then_goes_on, 0),
     (the_clock_waits_and_then_goes_on, 2000),
+    (a_signal_in_a_stall_keeps_the_try, signal.SIGTERM),
+    (a_signal_in_a_stall_keeps_the_try, signal.SIGHUP),
+    *[
+        (a_signal_keeps_a_pause_whatever_came_before_it, before)
+        for before in [b"", b"q", b"\x03", b"\x1a", signal.SIGCONT, signal.SIGWINCH]
+    ],
+    (a_terminal_that_comes_back_after_a_signal_is_put_back,),
 ]
 
 
