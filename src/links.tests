@@ -1,10 +1,12 @@
 // Runs the real main at the far end of a link that's slow, or stalled, for a while.
 import sockets { FakeSignals }
-import system { FakeEnv, FakeLog, FakeStdin, Stdout }
+import system { FakeDisk, FakeEnv, FakeLog, FakeStdin, Stdout }
 import tasks
-import unix { FakeTerminal }
+import unix { FakeTerminal, SignalKind }
 import extra/tui { Frame }
 import ./main
+
+with Fs, Disk, FileInfo, FileControl = FakeDisk.new()
 
 // From `start` to `end`, the link takes only `room` bytes and then `rate` more in each second.
 pub data Trouble { start: Duration, end: Duration, room: Size = 0, rate: Size = 0 }
@@ -14,7 +16,13 @@ pub const no_trouble = Trouble { start: 0s, end: 0s }
 // A picture that the terminal has taken whole, and when.
 pub data Picture { time: Duration, frame: Frame }
 
-pub data Sitting { exit_code: u8, pictures: List<Picture> }
+pub data Sitting {
+  exit_code: u8,
+  pictures: List<Picture>,
+  // What the file `trip` held when the game first blocked on the link. Nothing runs after that for
+  // as long as the link is stalled, so this is all that a signal would leave.
+  file_when_blocked: List<u8>?,
+}
 
 type Link {
   trouble: Trouble,
@@ -22,9 +30,10 @@ type Link {
   taken_in_trouble: Int = 0,
   pane: tui.Pane = tui.Pane.new(80, 24, 0),
   pictures: List<Picture> = [],
+  file_when_blocked: List<u8>? = none,
 }
 
-shared port FarEnd = Link { accept, keep_picture, kept_pictures }
+shared port FarEnd = Link { accept, keep_picture, block, sitting }
 
 // Returns how many of the bytes the terminal takes now.
 fn Link.accept(edit self, data: [u8]) -> Size {
@@ -44,19 +53,33 @@ fn Link.keep_picture(edit self) {
   @pictures.push(Picture { time: Clock.monotonic() - @opened, frame: @pane.frame(0) })
 }
 
-fn Link.kept_pictures(self) -> List<Picture> { @pictures }
+fn Link.block(edit self, file: [u8]) {
+  if @file_when_blocked is none { @file_when_blocked = copy file }
+}
+
+fn Link.sitting(self, exit_code: u8) -> Sitting {
+  Sitting { exit_code, pictures: @pictures, file_when_blocked: @file_when_blocked }
+}
 
 type NearEnd {}
 
 NearEnd is Stdout {
-  fn write(self, data: [u8]) { _ = FarEnd.accept(data) }
+  fn write(self, data: [u8]) {
+    if FarEnd.accept(data) < data.size { FarEnd.block(Fs.files.get("trip") else []) }
+  }
 
   fn flush(self) -> Stdout.flush { :done }
 
-  fn write_unbuffered(self, data: [u8], _more_ms: Int) -> Stdout.write_unbuffered {
-    var sent = FarEnd.accept(data)
+  fn write_unbuffered(self, data: [u8], more_ms: Int) -> Stdout.write_unbuffered {
+    var sent = FarEnd.accept(data), overtime = 0ms
     while sent < data.size {
-      _ = tasks.sleep(10ms)
+      if tasks.sleep(10ms) is not :woke {
+        if sent == 0 { return :canceled }
+        if overtime.ms() >= more_ms { return :torn(sent) }
+        _ = tasks.uncanceled(1s, () => tasks.sleep(10ms))
+        overtime += 10ms
+      }
+
       sent += FarEnd.accept(data[sent..])
     }
 
@@ -65,8 +88,8 @@ NearEnd is Stdout {
   }
 }
 
-// Types each of the keys at its time, at 80 by 24 with 256 colors.
-pub fn play(arguments: Str, trouble: Trouble, keys: [(Duration, Str)]) -> Sitting {
+// Types each of the keys, and sends each signal, at its time. It's 80 by 24, with 256 colors.
+pub fn play(arguments: Str, trouble: Trouble, keys: [(Duration, Str)], signals: [(Duration, SignalKind)] = []) -> Sitting {
   with Env = FakeEnv.new(),
       Log = FakeLog.new(),
       Signals = FakeSignals.new(),
@@ -77,6 +100,7 @@ pub fn play(arguments: Str, trouble: Trouble, keys: [(Duration, Str)]) -> Sittin
     Env.arguments = arguments.words().map(word => copy word)
     Env.vars["TERM"] = "xterm-256color"
     for (time, typed) in keys { Stdin.after(time, typed) }
-    Sitting { exit_code: main.main(), pictures: FarEnd.kept_pictures() }
+    for (time, signal) in signals { Signals.after(time, signal) }
+    FarEnd.sitting(main.main())
   }
 }

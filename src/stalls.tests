@@ -1,5 +1,6 @@
 // These tests play over a link that's slow or stalled. Time is simulated.
 import system { FakeDisk }
+import unix { SignalKind }
 import extra/tui { Frame }
 import ./app
 import ./journey { Journey }
@@ -85,4 +86,46 @@ test "a terminal that keeps up gets real time, even if each picture takes it a w
   trouble = each(no_trouble, Trouble { start: 0s, end: 5s, room: 20_000, rate: 200_000 })
   _ = play(new_journey, trouble, [(0s, "z"), (4025ms, "q")])
   expect kept().total().time() == 4s
+}
+
+type Screen = in_play | in_a_pause | at_a_finish
+
+// What else may reach the game between the stall and the signal.
+type Upset = nothing | pause | quit | ctrl_c | ctrl_z | resume | resize
+
+table keys_of(upset: Upset) -> Str {
+  :pause  => "p"
+  :quit   => "q"
+  :ctrl_c => "\x03"
+  :ctrl_z => "\x1a"
+  else    => ""
+}
+
+test "a signal keeps the journey, on any screen, wherever the link has stuck for good" (
+  screen: Screen,
+  upset: Upset,
+  room: Bytes,
+  is_hangup: Bool,
+) {
+  run_as_written()
+  set_time_limit(120s)
+  var before = Journey.new(7)
+  if screen is :at_a_finish { journey.win(edit before) }
+  Fs.files["trip"] = saved.encode(before)
+
+  // Each screen gets a change that isn't saved yet. At a finish, that's a look along the trail.
+  var keys: List<(Duration, Str)> = [(0s, "za")]
+  if screen is :in_a_pause { keys.push((400ms, "p")) }
+  if keys_of(upset) != "" { keys.push((520ms, keys_of(upset))) }
+  var signals: List<(Duration, SignalKind)> = [(1s, if is_hangup { :hup } else { :term })]
+  if upset is :resume | :resize {
+    signals.push((520ms, if upset is :resume { :cont } else { :winch }))
+  }
+
+  // A game that outlasts the signal by 5 s fails the test.
+  sitting = play("--journey trip", Trouble { start: 500ms, end: 1h, room }, keys, signals)
+  left = sitting.file_when_blocked else Fs.files["trip"]
+  shown = clock_in((sitting.pictures.last() else panic("nothing was drawn")).frame)
+  expect saved.decode(left) == kept() and kept() != before
+  expect shown <= kept().total().time() <= shown + 1s
 }
