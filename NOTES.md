@@ -27,6 +27,8 @@ going back costs, and whether a practice win counts as a leg.
 11. Marking alone changes nothing about a crossing or its result.
 12. A slow or stalled terminal slows the game, and never runs the clock on unseen. The clock is never
     more than 1 s ahead of the last picture that the terminal has taken whole.
+13. Leaving by a signal keeps the journey, whatever the terminal is doing. So nothing may block on the
+    terminal while the journey is unsaved.
 
 ## Other rules
 - Ice that's h cm thick bears h² kg on a cell. Overloaded ice loses a twelfth of the excess in each
@@ -105,7 +107,7 @@ going back costs, and whether a practice win counts as a leg.
 - The fifth win and a last missed deadline show their finish first, where `r` and `n` still do nothing.
   Giving up the last life goes straight to the summary.
 - A win counts, for the best too, as the bear arrives. It doesn't wait for Enter.
-- It's also saved at Enter, and when `r` or `n` begins a journey.
+- It's also saved at Enter and at Ctrl-Z, and when `r` or `n` begins a journey.
 - The screen says that a save failed until a later one works.
 - `--seed` with an existing FILE exits 2, whatever the file holds.
 - A FILE that can't be written is refused at the start, and so is a save with any byte changed or added.

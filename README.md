@@ -70,8 +70,10 @@ pause. Enter goes on from a finish, to the next leg or to the same one on fresh 
 the last life leads to a summary of each leg's tries, time and swims, with the file's quickest won journey.
 There `r` begins the same journey again, and `n` begins journey N+5.
 
-It's saved whenever a try ends, and on leaving by `q`, Ctrl-C, SIGTERM or closing the terminal. It
+It's saved whenever a try ends, and on leaving by `q`, Ctrl-C, SIGTERM, SIGHUP or closing the terminal. It
 reopens on the same screen, paused if it was in play. Being killed loses at most the try in progress.
+A signal saves it at once, even if the terminal has stalled. The game then gives the terminal 5 s to come
+back and be restored. If it doesn't, the game still ends, about 10 s after the signal.
 If a save fails, the screen says so and play goes on.
 
 The game exits with 1 if FILE can't be read or created, isn't a whole saved journey or is open in
@@ -199,5 +201,5 @@ Indexes and arithmetic that the compiler can't prove safe are checked as the gam
 | crossing, app | One attempt, and a sitting of several, with its mark and its best |
 | logbook, journey | A journey's tries, lives and best, and going from one try to the next |
 | saved, save_file | A journey as bytes, and the locked file that it's kept in |
-| display | What the terminal has yet to take |
+| display | Drawing without blocking, and what the terminal has yet to take |
 | main, view, hud, finish, summary, scene, picture | The terminal, the keys and the drawing |

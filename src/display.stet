@@ -1,26 +1,78 @@
-// The terminal as the widgets use it, keeping track of what it has yet to take.
+// The terminal as the widgets use it. What it has yet to take waits in a backlog, so that one which
+// has stalled can't keep the game from hearing a signal.
 import screen_io { ScreenIo }
+import system { Stdout }
+import terminal { Screen }
 
-pub type Unsent { is_picture: Bool = false }
+pub type Unsent { bytes: List<u8> = [] }
 
-pub shared port Backlog = Unsent { is_empty, set }
+pub shared port Backlog = Unsent { is_empty, all, add, remove_first }
 
 default Backlog = Unsent {}
 
 // Whether the terminal has taken all that has been drawn.
-pub fn Unsent.is_empty(self) -> Bool { not @is_picture }
+pub fn Unsent.is_empty(self) -> Bool { @bytes.is_empty() }
 
-pub fn Unsent.set(edit self, is_picture: Bool) { @is_picture = is_picture }
+fn Unsent.all(self) -> List<u8> { @bytes }
 
-pub data Display {}
+fn Unsent.add(edit self, bytes: [u8]) { @bytes.extend(bytes) }
+
+fn Unsent.remove_first(edit self, count: Size) { @bytes.remove_range(0, count) }
+
+// Waits for the terminal to take the backlog, but stops at a signal, even in the middle of a
+// picture.
+fn send_backlog() {
+  unsent = Backlog.all()
+  match Stdout.write_unbuffered(unsent, more_ms: 0) {
+    :done => Backlog.remove_first(unsent.size)
+    :torn(sent) => Backlog.remove_first(sent)
+
+    // It all stays in the backlog, which holds the clock.
+    :canceled | :timed_out | :malformed | :failed(_) => {}
+  }
+}
+
+// This blocks the whole program for as long as the terminal is stalled, so save before calling it.
+pub fn flush() {
+  unsent = Backlog.all()
+  Backlog.remove_first(unsent.size)
+  Stdout.write(unsent)
+}
+
+// Provide this inside the screen's own `io()`. Only `suspend` can block.
+pub data Display { screen: Screen }
 
 pub Display is ScreenIo {
   fn draw(self, text: Str) -> ScreenIo.draw {
-    Backlog.set(true)
-    drawn = ScreenIo.draw(text)
-    Backlog.set(false)
-    drawn
+    Backlog.add(text)
+    send_backlog()
+    :done
   }
 
-  forward size, palette, is_full_screen, hold, release, write, read, wait_for_resize, suspend
+  fn write(self, text: Str) { Backlog.add(text) }
+
+  // After SIGCONT, this writes to take the screen back.
+  fn wait_for_resize(self) -> ScreenIo.wait_for_resize {
+    with Stdout = ToBacklog {}, ScreenIo = @screen.io() { ScreenIo.wait_for_resize() }
+  }
+
+  fn suspend(self) -> ScreenIo.suspend {
+    flush()
+    ScreenIo.suspend()
+  }
+
+  forward size, palette, is_full_screen, hold, release, read
+}
+
+type ToBacklog {}
+
+ToBacklog is Stdout {
+  fn write(self, data: [u8]) { Backlog.add(data) }
+
+  fn flush(self) -> Stdout.flush { :done }
+
+  fn write_unbuffered(self, data: [u8], _more_ms: Int) -> Stdout.write_unbuffered {
+    Backlog.add(data)
+    :done
+  }
 }

@@ -89,7 +89,12 @@ NearEnd is Stdout {
 }
 
 // Types each of the keys, and sends each signal, at its time. It's 80 by 24, with 256 colors.
-pub fn play(arguments: Str, trouble: Trouble, keys: [(Duration, Str)], signals: [(Duration, SignalKind)] = []) -> Sitting {
+pub fn play(
+  arguments: Str,
+  trouble: Trouble,
+  keys: [(Duration, Str)],
+  signals: [(Duration, SignalKind)] = [],
+) -> Sitting {
   with Env = FakeEnv.new(),
       Log = FakeLog.new(),
       Signals = FakeSignals.new(),

@@ -49,10 +49,17 @@ fn play_crossings(seed: Seed) -> u8 {
   palette = terminal.palette(:output)
   (ending, received) = terminal.full_screen(
     time_to_stop,
-    screen => with ScreenIo = screen.io(), ScreenIo = Display {} {
-      ui.run(edit app, screen_options, (edit draft, edit provider) => with ui.View = edit provider {
-        view.show(edit draft, palette)
-      })
+    screen => with ScreenIo = screen.io(), ScreenIo = Display { screen } {
+      left_by = ui.run(
+        edit app,
+        screen_options,
+        (edit draft, edit provider) => with ui.View = edit provider {
+          view.show(edit draft, palette)
+        },
+      )
+
+      display.flush()
+      left_by
     },
   ) catch e {
     return io.report(1, "bear: can't use the terminal: {e}")
@@ -96,7 +103,7 @@ fn play_journey(take file: SaveFile, take journey: Journey, is_new: Bool) -> u8 
   palette = terminal.palette(:output)
   (ending, received) = terminal.full_screen(
     time_to_stop,
-    screen => with ScreenIo = screen.io(), ScreenIo = Display {} {
+    screen => with ScreenIo = screen.io(), ScreenIo = Display { screen } {
       // An open file can't be copied, as `ui.run` would need.
       left_by = ui.run_without_undo(
         screen_options,
@@ -112,6 +119,7 @@ fn play_journey(take file: SaveFile, take journey: Journey, is_new: Bool) -> u8 
 
       // This comes before the terminal is put back, since that may be gone or stuck.
       save_error = as_cleanup(() => failure_of(() => file.save(journey)))
+      display.flush()
       left_by
     },
   ) catch e {

@@ -78,8 +78,8 @@ pub fn show(edit app: App, palette: ColorSupport) {
   hud.key_line("{lower_keys(app.phase, app.mark is not none)}  q quit", hud.mark_notice(app.mark))
 }
 
-// This calls `save` whenever the journey moves on, and so before the player sees that it has.
-// `save` returns why it failed, if it did.
+// This calls `save` whenever the journey moves on, and so before the player sees that it has, and
+// at Ctrl-Z. `save` returns why it failed, if it did.
 pub fn show_journey(
   edit journey: Journey,
   edit save_error: Text?,
@@ -87,6 +87,13 @@ pub fn show_journey(
   save: fn(Journey) -> Text?,
 ) {
   handle_keys(action => if journey.act(action) { save_error = save(journey) })
+
+  // Ctrl-Z goes on to suspend the game, and no signal is heard if the terminal then stalls.
+  ui.intercept_keys(event => {
+    if event is :key(:char('z'), :ctrl) { save_error = save(journey) }
+    false
+  })
+
   if journey.phase() == :playing and is_tick_due() and journey.tick() { save_error = save(journey) }
 
   if journey.app is some(app) {
