@@ -1,4 +1,5 @@
 // These tests leave journeys and come back to them, by running main on a simulated machine.
+import io
 import tasks
 import extra/tui
 import server/scenarios { HostProcess, becomes_true, read_file_bytes, start_command }
@@ -140,5 +141,78 @@ test "play goes on when the disk is full, and leaving then exits with 1" with sc
     if is_by_signal { game.signal(:term) } else { game.type_text("q") }
     expect game.wait_for_exit(1s) == 1 and kept() == Journey.new(7)
     expect game.terminal_output().contains("bear: can't save trip: the disk is full")
+  })
+}
+
+// Starts journey 7 and pauses it at 1.00 s, with someone else at work on the files meanwhile.
+fn paused_after(meddle: fn()) -> HostProcess {
+  game = start_game("--journey trip --seed 7", "3 lives")
+  game.type_text("z")
+  meddle()
+  _ = tasks.sleep(1025ms)
+  press(game, "p", "Paused")
+  game
+}
+
+fn move_onto_trip(contents: [u8]) {
+  scenarios.write_file("other", contents)
+  io.rename("other", "trip")
+}
+
+fn write_into_trip(contents: [u8]) {
+  file = io.open_to_write("trip")
+  file.resize(0)
+  file.write_at(0, contents)
+}
+
+const after_giving_up = "2 lives  total 1.00 s"
+
+test "a save leaves alone another file that has taken the name" with scenarios {
+  contents = each(copy "hello".bytes, saved.encode(Journey.new(20)))
+  is_moved = each(true, false)
+  scenarios.run(main.main, autostart: false, () => {
+    game = paused_after(() => if is_moved {
+      move_onto_trip(contents)
+    } else {
+      write_into_trip(contents)
+    })
+
+    press(game, "r", after_giving_up)
+    expect screen_of(game).contains("Couldn't save: another file has taken the name")
+    game.type_text("q")
+    expect game.wait_for_exit(1s) == 1 and read_file_bytes("trip") == contents
+    expect game.terminal_output().contains("bear: can't save trip: another file has taken the name")
+  })
+}
+
+test "once the other file has gone, the next save works" with scenarios {
+  scenarios.run(main.main, autostart: false, () => {
+    game = paused_after(() => move_onto_trip("hello"))
+    press(game, "r", "Couldn't save")
+    io.remove("trip")
+    game.type_text("q")
+    expect game.wait_for_exit(1s) == 0
+    _ = start_game("--journey trip", after_giving_up)
+  })
+}
+
+// Gives up the try, and expects that and leaving to be saved.
+fn give_up_and_quit(game: HostProcess) {
+  press(game, "r", after_giving_up)
+  expect not screen_of(game).contains("Couldn't save")
+  game.type_text("q")
+  expect game.wait_for_exit(1s) == 0
+}
+
+test "no save fails if the file is removed, emptied or replaced by a copy" with scenarios {
+  way = each("removed", "emptied", "copied")
+  scenarios.run(main.main, autostart: false, () => {
+    give_up_and_quit(paused_after(() => match way {
+      "removed" => io.remove("trip")
+      "emptied" => write_into_trip([])
+      else => move_onto_trip(io.read("trip"))
+    }))
+
+    _ = start_game("--journey trip", after_giving_up)
   })
 }
