@@ -107,3 +107,82 @@ test "no other game gets the file at any moment of a save" {
     )
   })
 }
+
+type Contents =
+  | empty
+  | text
+  | last_save
+  | first_save
+  | another_journey
+  | cut_short
+  | longer
+  | changed
+
+// What other people and programs can do between saves.
+type Meddling = nothing | remove | move_onto(Contents) | write_into(Contents)
+
+fn bytes_of(contents: Contents, last: [u8]) -> List<u8> {
+  match contents {
+    :empty => []
+    :text => copy "hello".bytes
+    :last_save => copy last
+    :first_save => saved.encode(first())
+    :another_journey => saved.encode(journey.after(logbook.won_with_a_loss(20)))
+    :cut_short => copy last[..last.size - 1]
+    :longer => concat([last, "\n"])
+    :changed => concat([last[..last.size - 1], [~last[last.size - 1]]])
+  }
+}
+
+fn meddle(meddling: Meddling, last: [u8]) {
+  match meddling {
+    :nothing => {}
+    :remove => io.remove("trip")
+    :move_onto(contents) => io.save("trip", bytes_of(contents, last))
+    :write_into(contents) => {
+      file = io.open_to_write("trip")
+      file.resize(0)
+      file.write_at(0, bytes_of(contents, last))
+    }
+  }
+}
+
+test "a save replaces nothing but its game's last save, and otherwise changes no file" (
+  steps: List<Meddling>,
+  is_reopened: Bool,
+) {
+  if is_reopened { Fs.files["trip"] = saved.encode(first()) }
+  var file = if is_reopened { open("trip").0 } else { create("trip", first()) }
+  var last = saved.encode(first())
+  for at, meddling in steps {
+    meddle(meddling, last)
+    var expected = copy Fs.files
+    found = io.read("trip") catch io.Error { reason: :missing, .. } { [] }
+    now = journey.after(logbook.won_with_a_loss(u32(100 + at)))
+    may_save = found.is_empty() or found == last
+    if may_save {
+      last = saved.encode(now)
+      expected["trip"] = last
+    }
+
+    var has_saved = true
+    file.save(now) catch Refusal(_) { has_saved = false }
+    expect has_saved == may_save and Fs.files == expected
+  }
+}
+
+test "a file that arrives while a save is being written is left alone" {
+  var file = create("trip", first())
+  if each(false, true) { io.remove("trip") }
+  simulate(only: [], () => {
+    tasks.all(
+      () => { expect file.save(second()) fails Refusal(_) },
+      () => {
+        while Disk.write_at.calls.size < 2 { _ = tasks.sleep(0s) }
+        Fs.files["trip"] = copy "hello".bytes
+      },
+    )
+  })
+
+  expect Fs.files["trip"] == "hello".bytes and Fs.files.size == 1
+}
