@@ -29,6 +29,7 @@ going back costs, and whether a practice win counts as a leg.
     more than 1 s ahead of the last picture that the terminal has taken whole.
 13. Leaving by a signal keeps the journey, whatever the terminal is doing. So nothing may block on the
     terminal while the journey is unsaved.
+14. A save never destroys anything but this game's own last save.
 
 ## Other rules
 - Ice that's h cm thick bears h² kg on a cell. Overloaded ice loses a twelfth of the excess in each
@@ -113,5 +114,5 @@ going back costs, and whether a practice win counts as a leg.
 - A FILE that can't be written is refused at the start, and so is a save with any byte changed or added.
 - With no terminal to play on, no FILE is created.
 - If FILE is a symbolic link, the journey is kept in the file that it leads to.
-- If FILE is removed or replaced during play, the next save puts the journey back. That save fails if
-  another game has taken the name.
+- Even this game's own earlier save, or a folder, counts as another file that has taken the name. If
+  another game has the file open, the save says that instead.

@@ -74,7 +74,12 @@ It's saved whenever a try ends, and on leaving by `q`, Ctrl-C, SIGTERM, SIGHUP o
 reopens on the same screen, paused if it was in play. Being killed loses at most the try in progress.
 A signal saves it at once, even if the terminal has stalled. The game then gives the terminal 5 s to come
 back and be restored. If it doesn't, the game still ends, about 10 s after the signal.
-If a save fails, the screen says so and play goes on.
+If a save fails, the screen says so, play goes on, and later saves try again.
+
+A save goes ahead only if FILE is missing, is empty, or holds exactly the save that this game last read
+or wrote. Otherwise it fails, says that another file has taken the name, and leaves that file untouched.
+The game looks one last time just before it renames the new save into place. A file that replaces FILE,
+or is written into it, in the instant between those two steps can't be protected, and is lost.
 
 The game exits with 1 if FILE can't be read or created, isn't a whole saved journey or is open in
 another game, or if the save on leaving fails. `--seed` with an existing FILE exits with 2.

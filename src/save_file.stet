@@ -8,21 +8,28 @@ import ./saved
 pub table Refusal | message: Str {
   in_use          | "it's open in another game"
   damaged         | "it isn't a whole saved journey"
+  name_taken      | "another file has taken the name"
 }
 
-pub type SaveFile { pub readonly path: Path, locked: io.File }
+pub type SaveFile {
+  pub readonly path: Path,
+  locked: io.File,
+  // The bytes that this game last read or wrote, which are all that a save may destroy.
+  last_save: List<u8>,
+}
 
 // Starts a new file for this journey.
 pub fn create(named: Path, journey: Journey) -> SaveFile {
   if named.display().ends_with("/") { fail io.error(named, :is_folder) }
   path = file_details.resolve_link(named)
-  locked = put_in_place(path, saved.encode(journey), :nothing) catch io.Error { reason: :exists
+  contents = saved.encode(journey)
+  locked = put_in_place(path, contents, replacing: none) catch io.Error { reason: :exists
       | :busy, .. } {
     fail Refusal.in_use
   }
 
   io.sync_parent(path)
-  SaveFile { path, locked }
+  SaveFile { path, locked, last_save: contents }
 }
 
 // Returns the journey as a player comes back to it. This writes nothing.
@@ -32,19 +39,42 @@ pub fn open(named: Path) -> (SaveFile, Journey) {
 
   // A file of some other kind could be of any size.
   if (locked.read_exact(0, saved.title.size) else []) != saved.title.bytes { fail Refusal.damaged }
-  var journey = saved.decode(locked.read_all()) else fail Refusal.damaged
+  contents = locked.read_all()
+  var journey = saved.decode(contents) else fail Refusal.damaged
   journey.come_back()
-  (SaveFile { path, locked }, journey)
+  (SaveFile { path, locked, last_save: contents }, journey)
 }
 
-// If this fails, the file still has a whole save.
+// If this fails, the file has a whole save, or else whatever someone else has put there.
 pub fn SaveFile.save(edit self, journey: Journey) {
-  // Someone may have removed the file, or put another in its place.
-  exists = io.exists(@path)
-  if exists and not is_at(@locked, @path) { @locked = lock(@path) }
+  _replacement = @lock_replacement()
+  check_is_ours(@path, @last_save)
 
-  @locked = put_in_place(@path, saved.encode(journey), if exists { :writable } else { :nothing })
+  contents = saved.encode(journey)
+  replacing = if io.exists(@path) { some(@last_save) } else { none }
+  @locked = put_in_place(@path, contents, replacing) catch io.Error { reason: :exists, .. } {
+    fail Refusal.name_taken
+  }
+
+  @last_save = contents
   io.sync_parent(@path)
+}
+
+// Locks any file that has taken this one's place, until the result is dropped.
+fn SaveFile.lock_replacement(self) -> io.File? {
+  stat = try io.stat(@path)
+  if stat.kind is not :file or stat.is_same_file(@locked.stat()) { return none }
+
+  // A file that can't be written needs no lock, since no save can replace it.
+  lock(@path) catch io.Error { reason: :denied, .. } { none }
+}
+
+// Fails unless the file is missing, is empty or holds just that save.
+fn check_is_ours(path: Path, last_save: [u8]) {
+  stat = io.stat(path) else return
+  is_ours = stat.kind is :file
+    and (stat.size == 0 or (stat.size == last_save.size and io.read(path) == last_save))
+  if not is_ours { fail Refusal.name_taken }
 }
 
 // Removes the file of a journey that couldn't be begun. If it stays, it's still a whole save.
@@ -66,8 +96,10 @@ fn lock(path: Path) -> io.File {
 }
 
 // Saves as `io.save` does, by renaming a draft, and returns the new file. But it locks the draft
-// first, so that there's no moment in which another game could take the file.
-fn put_in_place(path: Path, contents: [u8], overwrite: Overwrite) -> io.File {
+// first, so that there's no moment in which another game could take the file. With no save that
+// it's `replacing`, the name has to be free.
+fn put_in_place(path: Path, contents: [u8], replacing: [u8]?) -> io.File {
+  overwrite: Overwrite = if replacing is none { :nothing } else { :writable }
   name = path.name() else fail io.error(path, :is_folder)
   folder = match Disk.open_to_change(:path(path)) {
     :ok(opened) => opened
@@ -79,7 +111,7 @@ fn put_in_place(path: Path, contents: [u8], overwrite: Overwrite) -> io.File {
     :failed(reason) => fail io.error(path, reason)
   }
 
-  publish(draft, contents) catch e {
+  publish(draft, path, contents, replacing) catch e {
     _ = Disk.unlink(draft.handle)
     fail e
   }
@@ -87,7 +119,7 @@ fn put_in_place(path: Path, contents: [u8], overwrite: Overwrite) -> io.File {
   draft
 }
 
-fn publish(draft: io.File, contents: [u8]) {
+fn publish(draft: io.File, path: Path, contents: [u8], replacing: [u8]?) {
   // The name never leads to a file that's only partly written, or that another game could lock.
   claim before Disk.publish(_, _, _) {
     io.File.lock returned _ and io.File.write_at returned _ and io.File.sync returned _
@@ -96,8 +128,14 @@ fn publish(draft: io.File, contents: [u8]) {
   draft.lock(0s)
   draft.write_at(0, contents)
   draft.sync()
+
+  // A sync can be slow, so look again at the last moment.
+  if replacing is some(last_save) { check_is_ours(path, last_save) }
   match Disk.publish(draft.handle, even_if_canceled: true, stays_open: true) {
     :done => {}
+
+    // It can fail after it has happened, and then the next save has to know these bytes as ours.
+    :failed(:other) if is_at(draft, path) => {}
     :failed(reason) => fail draft.error(reason)
     else => fail draft.error(:other)
   }

@@ -1,4 +1,4 @@
-import system { FakeDisk }
+import system { FakeDisk, OpenFile }
 import tasks
 import ./journey
 import ./logbook
@@ -147,6 +147,13 @@ fn meddle(meddling: Meddling, last: [u8]) {
   }
 }
 
+// The fake disk also has files that are still open, though they've lost their names.
+fn named_files() -> Map<Text, List<u8>> {
+  var files = copy Fs.files
+  files.retain((name, _) => not name.starts_with("\0"))
+  files
+}
+
 test "a save replaces nothing but its game's last save, and otherwise changes no file" (
   steps: List<Meddling>,
   is_reopened: Bool,
@@ -156,7 +163,7 @@ test "a save replaces nothing but its game's last save, and otherwise changes no
   var last = saved.encode(first())
   for at, meddling in steps {
     meddle(meddling, last)
-    var expected = copy Fs.files
+    var expected = named_files()
     found = io.read("trip") catch io.Error { reason: :missing, .. } { [] }
     now = journey.after(logbook.won_with_a_loss(u32(100 + at)))
     may_save = found.is_empty() or found == last
@@ -167,22 +174,80 @@ test "a save replaces nothing but its game's last save, and otherwise changes no
 
     var has_saved = true
     file.save(now) catch Refusal(_) { has_saved = false }
-    expect has_saved == may_save and Fs.files == expected
+    expect has_saved == may_save and named_files() == expected
   }
+}
+
+type OddDisk = gets_a_file_during_a_sync | fails_after_renaming
+
+OddDisk is Disk {
+  fn sync_yielding(self, f: OpenFile, whole: Bool) -> Disk.sync_yielding {
+    if self is :gets_a_file_during_a_sync { Fs.files["trip"] = copy "hello".bytes }
+    Disk.sync_yielding(f, whole)
+  }
+
+  fn publish(self, draft: OpenFile, even_if_canceled: Bool, stays_open: Bool) -> Disk.publish {
+    published = Disk.publish(draft, even_if_canceled, stays_open)
+    if self is :fails_after_renaming { :failed(:other) } else { published }
+  }
+
+  forward open, open_like, open_to_change, open_above, save_target, draft, draft_in_turn, draft_like
+  forward create_to_replace, copy_range, read_at, read_at_yielding, write_at, sync, resize, reserve
+  forward truncate_and_reopen, size, stat_file, lock, is_locked, sync_parent, unlink, keep_open
+  forward free_space, close, real_path
 }
 
 test "a file that arrives while a save is being written is left alone" {
   var file = create("trip", first())
   if each(false, true) { io.remove("trip") }
-  simulate(only: [], () => {
-    tasks.all(
-      () => { expect file.save(second()) fails Refusal(_) },
-      () => {
-        while Disk.write_at.calls.size < 2 { _ = tasks.sleep(0s) }
-        Fs.files["trip"] = copy "hello".bytes
-      },
-    )
-  })
+  with Disk = OddDisk.gets_a_file_during_a_sync {
+    expect file.save(second()) fails Refusal.name_taken
+  }
 
-  expect Fs.files["trip"] == "hello".bytes and Fs.files.size == 1
+  expect Fs.files["trip"] == "hello".bytes and io.list_names(".") == ["trip"]
+}
+
+test "a rename that's reported as failed, but has happened, doesn't stop later saves" {
+  var file = create("trip", first())
+  with Disk = OddDisk.fails_after_renaming { file.save(second()) }
+  expect open("trip") fails Refusal.in_use
+  file.save(first())
+  expect Fs.files["trip"] == saved.encode(first())
+}
+
+test "whichever call of a save fails, the next save knows the file as its own" {
+  var file = create("trip", first())
+  Fs.failing_calls = [each(0..30)]
+  file.save(second()) catch io.Error(_) {}
+  Fs.failing_calls = []
+  file.save(first())
+  expect Fs.files["trip"] == saved.encode(first())
+}
+
+test "a folder or a read-only file has taken the name like any other file" {
+  var file = create("trip", first())
+  io.remove("trip")
+  if each(false, true) {
+    io.make_folders("trip")
+  } else {
+    io.save("trip", "hello")
+    file_details.chmod("trip", 0o444)
+  }
+
+  expect file.save(second()) fails Refusal.name_taken
+}
+
+test "a journey that has taken the name is refused if it's open, and otherwise stays free to open" {
+  var file = create("trip", first())
+  io.save("trip", saved.encode(second()))
+  expect file.save(first()) fails Refusal.name_taken
+  _other = open("trip")
+  expect file.save(first()) fails Refusal.in_use
+}
+
+test "a file that an older build wrote counts as the save that was last read" {
+  Fs.files["trip"] = saved.as_saved_before_marks(saved.in_turmoil())
+  var file = open("trip").0
+  file.save(second())
+  expect Fs.files["trip"] == saved.encode(second())
 }

@@ -90,15 +90,19 @@ data OldJourney { logbook: logbook.Logbook, app: OldApp? }
 
 OldJourney is bytes.Bytes
 
-test "a journey that was saved before there were marks still opens" {
-  now = in_turmoil()
+pub fn as_saved_before_marks(now: Journey) -> List<u8> {
   app = now.app else panic("it goes on")
   state = bytes.encode(OldJourney {
     logbook: now.logbook,
     app: OldApp { seed: app.seed, crossing: app.crossing, phase: app.phase },
   })
 
-  expect decode(concat([title, crc.crc32(0, state).be_bytes(), state])) == now
+  concat([title, crc.crc32(0, state).be_bytes(), state])
+}
+
+test "a journey that was saved before there were marks still opens" {
+  now = in_turmoil()
+  expect decode(as_saved_before_marks(now)) == now
 }
 
 expect decode("hello") is none and decode("") is none
