@@ -109,7 +109,8 @@ going back costs, and whether a practice win counts as a leg.
   Giving up the last life goes straight to the summary.
 - A win counts, for the best too, as the bear arrives. It doesn't wait for Enter.
 - It's also saved at Enter and at Ctrl-Z, and when `r` or `n` begins a journey.
-- The screen says that a save failed until a later one works.
+- The screen says that a save failed until a later one works. It adds that the last good save stays,
+  unless another file has taken its place.
 - `--seed` with an existing FILE exits 2, whatever the file holds.
 - A FILE that can't be written is refused at the start, and so is a save with any byte changed or added.
 - With no terminal to play on, no FILE is created.

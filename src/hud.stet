@@ -11,6 +11,7 @@ import ./journey { Journey }
 import ./logbook
 import ./motion { Pace }
 import ./picture { Paint }
+import ./save_file { Failure }
 import ./scene
 import ./terrain { Seed }
 import ./wind
@@ -70,11 +71,10 @@ pub fn journey_line(journey: Journey) {
   )
 }
 
-pub fn save_warning(why: Str) {
-  ui.label(" Couldn't save: {why}. The last good save stays.", style: Style {
-    color: :red,
-    bold: true,
-  })
+pub fn save_warning(failure: Failure) {
+  // A save is refused when another file is where the last one was.
+  comfort = if failure.is_refusal { "" } else { " The last good save stays." }
+  ui.label(" Couldn't save: {failure.why}.{comfort}", style: Style { color: :red, bold: true })
 }
 
 // The most pressing thing to tell the player, if there's any.

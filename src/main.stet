@@ -11,7 +11,7 @@ import extra/term_ui as ui
 import ./app { App }
 import ./display { Display }
 import ./journey { Journey }
-import ./save_file { Refusal, SaveFile }
+import ./save_file { Failure, SaveFile, failure_of }
 import ./terrain { Seed }
 import ./view
 
@@ -68,20 +68,8 @@ fn play_crossings(seed: Seed) -> u8 {
   exit_code(ending, received)
 }
 
-// Returns why the work failed, if it did.
-fn failure_of(work: fn() fails Refusal | io.Error) -> Text? {
-  work() catch e {
-    return match e {
-      Refusal(refusal) => refusal.message
-      io.Error(error) => "{error.reason}"
-    }
-  }
-
-  none
-}
-
-fn report_on_file(path: Path, what: Str, why: Str) -> u8 {
-  io.report(1, "bear: {system.unquoted_line("can't {what} {path.display()}: {why}")}")
+fn report_on_file(path: Path, what: Str, failure: Failure) -> u8 {
+  io.report(1, "bear: {system.unquoted_line("can't {what} {path.display()}: {failure.why}")}")
 }
 
 fn open_journey(path: Path, seed: Seed?) -> u8 {
@@ -99,7 +87,7 @@ fn open_journey(path: Path, seed: Seed?) -> u8 {
 }
 
 fn play_journey(take file: SaveFile, take journey: Journey, is_new: Bool) -> u8 {
-  var save_error: Text? = none
+  var save_error: Failure? = none
   palette = terminal.palette(:output)
   (ending, received) = terminal.full_screen(
     time_to_stop,
@@ -127,7 +115,7 @@ fn play_journey(take file: SaveFile, take journey: Journey, is_new: Bool) -> u8 
     return io.report(1, "bear: can't use the terminal: {e}")
   }
 
-  if save_error is some(why) { return report_on_file(file.path, "save", why) }
+  if save_error is some(failure) { return report_on_file(file.path, "save", failure) }
   exit_code(ending, received)
 }
 
@@ -135,6 +123,6 @@ pub fn main() -> u8 {
   options = cli.read<Options>("bear") catch e { return cli.report(e) }
   file = options.journey else return play_crossings(options.seed else random_seed())
   var code: u8 = 0
-  why = failure_of(() => code = open_journey(file.path(), options.seed)) else return code
-  report_on_file(file.path(), "open", why)
+  failure = failure_of(() => code = open_journey(file.path(), options.seed)) else return code
+  report_on_file(file.path(), "open", failure)
 }

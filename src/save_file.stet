@@ -11,6 +11,21 @@ pub table Refusal | message: Str {
   name_taken      | "another file has taken the name"
 }
 
+// Why a file couldn't be opened or saved, for the player.
+pub data Failure { why: Text, is_refusal: Bool }
+
+// Returns none if the work succeeds.
+pub fn failure_of(work: fn() fails Refusal | io.Error) -> Failure? {
+  work() catch e {
+    return match e {
+      Refusal(refusal) => Failure { why: refusal.message, is_refusal: true }
+      io.Error(error) => Failure { why: "{error.reason}", is_refusal: false }
+    }
+  }
+
+  none
+}
+
 pub type SaveFile {
   pub readonly path: Path,
   locked: io.File,

@@ -178,7 +178,7 @@ test "a save leaves alone another file that has taken the name" with scenarios {
     })
 
     press(game, "r", after_giving_up)
-    expect screen_of(game).contains("Couldn't save: another file has taken the name")
+    expect screen_of(game).lines()[22].trim() == "Couldn't save: another file has taken the name."
     game.type_text("q")
     expect game.wait_for_exit(1s) == 1 and read_file_bytes("trip") == contents
     expect game.terminal_output().contains("bear: can't save trip: another file has taken the name")

@@ -8,6 +8,7 @@ import ./display { Backlog }
 import ./finish
 import ./hud
 import ./journey { Journey }
+import ./save_file { Failure }
 import ./scene
 import ./summary
 
@@ -82,9 +83,9 @@ pub fn show(edit app: App, palette: ColorSupport) {
 // at Ctrl-Z. `save` returns why it failed, if it did.
 pub fn show_journey(
   edit journey: Journey,
-  edit save_error: Text?,
+  edit save_error: Failure?,
   palette: ColorSupport,
-  save: fn(Journey) -> Text?,
+  save: fn(Journey) -> Failure?,
 ) {
   handle_keys(action => if journey.act(action) { save_error = save(journey) })
 
@@ -108,7 +109,7 @@ pub fn show_journey(
     summary.show(journey.logbook)
   }
 
-  if save_error is some(why) { hud.save_warning(why) }
+  if save_error is some(failure) { hud.save_warning(failure) }
   hud.key_line("{journey_keys(journey.phase())}  q quit", hud.pause_notice(journey.phase()))
 }
 

@@ -357,12 +357,14 @@ test "a quicker win from the mark leaves the best, and a quicker one after r tak
 }
 
 // `saves` has each journey that was saved. While `disk_problem` is set, they fail instead.
+fn full_disk() -> Failure { Failure { why: "the disk is full", is_refusal: false } }
+
 type Traveler {
   journey: Journey,
   session: ui.Session,
   saves: List<Journey> = [],
-  disk_problem: Text? = none,
-  save_error: Text? = none,
+  disk_problem: Failure? = none,
+  save_error: Failure? = none,
 }
 
 fn Traveler.new(take journey: Journey, size: (Int, Int) = (80, 24)) -> Traveler {
@@ -410,7 +412,7 @@ test "the leg, the lives, the totals and the keys that work show before, in and 
 
 test "a pause in a journey hides nothing that play shows above the keys" {
   var traveler = Traveler(Journey.new(7))
-  if each(false, true) { traveler.save_error = "the disk is full" }
+  if each(false, true) { traveler.save_error = full_disk() }
   _ = traveler.play("z", 40)
   in_play = traveler.look()
   expect not in_play.text().contains("Paused") and traveler.play("p")[23].starts_with("Paused")
@@ -424,7 +426,7 @@ test "on every leg, the briefing leaves the way clear, and the ice has its true 
   for _ in 1..leg { log.add(true, 1400, 30) }
   var traveler = Traveler(journey.after(log))
   is_unsaved = each(false, true)
-  if is_unsaved { traveler.save_error = "the disk is full" }
+  if is_unsaved { traveler.save_error = full_disk() }
   last_row = if is_unsaved { 19 } else { 20 }
   frame = traveler.look()
   expect frame.text().contains("Ice {u32.max_value() +% u32(leg - 1)}. Press Space to run.")
@@ -523,7 +525,7 @@ test "a journey is saved once each time that it moves on, and not in between" {
 
 test "every screen says that a save has failed, until one works" {
   var traveler = Traveler(Journey.new(7))
-  traveler.disk_problem = "the disk is full"
+  traveler.disk_problem = full_disk()
   warning = "Couldn't save: the disk is full. The last good save stays."
   for keys in ["cpr", "c", "p", "r"] { expect traveler.play(keys, 2)[22] == warning }
   journey.miss_the_deadline(edit traveler.journey)
