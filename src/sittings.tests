@@ -1,4 +1,5 @@
 // These tests leave journeys and come back to them, by running main on a simulated machine.
+import file_details
 import io
 import tasks
 import extra/tui
@@ -196,10 +197,12 @@ test "once the other file has gone, the next save works" with scenarios {
   })
 }
 
-// Gives up the try, and expects that and leaving to be saved.
-fn give_up_and_quit(game: HostProcess) {
+fn give_up(game: HostProcess) {
   press(game, "r", after_giving_up)
   expect not screen_of(game).contains("Couldn't save")
+}
+
+fn quit(game: HostProcess) {
   game.type_text("q")
   expect game.wait_for_exit(1s) == 0
 }
@@ -207,12 +210,55 @@ fn give_up_and_quit(game: HostProcess) {
 test "no save fails if the file is removed, emptied or replaced by a copy" with scenarios {
   way = each("removed", "emptied", "copied")
   scenarios.run(main.main, autostart: false, () => {
-    give_up_and_quit(paused_after(() => match way {
+    game = paused_after(() => match way {
       "removed" => io.remove("trip")
       "emptied" => write_into_trip([])
       else => move_onto_trip(io.read("trip"))
-    }))
+    })
 
+    give_up(game)
+    quit(game)
     _ = start_game("--journey trip", after_giving_up)
+  })
+}
+
+test "a save follows a link that has taken the file's place" with scenarios {
+  is_to_another_disk = each(false, true)
+  scenarios.run(main.main, autostart: false, () => {
+    game = paused_after(() => {
+      io.make_folders("keep")
+      if is_to_another_disk {
+        io.copy_file("trip", "keep/trip")
+        io.remove("trip")
+      } else {
+        io.rename("trip", "keep/trip")
+      }
+
+      file_details.make_symlink("keep/trip", "trip")
+    })
+
+    give_up(game)
+    for name in ["trip", "keep/trip"] {
+      expect_refusal("--journey {name}", "bear: can't open {name}: it's open in another game")
+    }
+
+    quit(game)
+    expect file_details.link_target("trip") == "keep/trip".bytes
+    for name in ["trip", "keep/trip"] { quit(start_game("--journey {name}", after_giving_up)) }
+  })
+}
+
+test "a link to another journey is left alone, and so is that journey" with scenarios {
+  scenarios.run(main.main, autostart: false, () => {
+    scenarios.write_file("keep/trip", saved.encode(Journey.new(20)))
+    game = paused_after(() => {
+      io.remove("trip")
+      file_details.make_symlink("keep/trip", "trip")
+    })
+
+    press(game, "r", "Couldn't save: another file has taken the name")
+    game.type_text("q")
+    expect game.wait_for_exit(1s) == 1 and file_details.link_target("trip") == "keep/trip".bytes
+    expect read_file_bytes("keep/trip") == saved.encode(Journey.new(20))
   })
 }

@@ -30,4 +30,16 @@ for way in [b"q", "close"]:
     game.press(b"cpr", rb"Couldn't save: no such file or folder")
     assert game.leave(way) == 1, way
 
+# The program's limits name only FILE, and have to let a save follow a link that has come since.
+game = Game("--journey", "trip-linked", "--seed", "7")
+game.press(b"", rb"3 lives")
+os.mkdir("trip-kept")
+os.rename("trip-linked", "trip-kept/trip")
+os.symlink("trip-kept/trip", "trip-linked")
+game.press(b"cpr", rb"2 lives")
+assert game.leave(b"q") == 0 and os.path.islink("trip-linked")
+game = Game("--journey", "trip-kept/trip")
+game.press(b"", rb"2 lives")
+assert game.leave(b"q") == 0
+
 assert all(name.startswith("trip") for name in os.listdir()), os.listdir()
