@@ -119,7 +119,13 @@ type Contents =
   | changed
 
 // What other people and programs can do between saves.
-type Meddling = nothing | remove | move_onto(Contents) | write_into(Contents)
+type Meddling =
+  | nothing
+  | remove
+  | move_onto(Contents)
+  | write_into(Contents)
+  | move_and_link
+  | link_to(Contents)
 
 fn bytes_of(contents: Contents, last: [u8]) -> List<u8> {
   match contents {
@@ -134,11 +140,25 @@ fn bytes_of(contents: Contents, last: [u8]) -> List<u8> {
   }
 }
 
-fn meddle(meddling: Meddling, last: [u8]) {
+// `spare` is a name that's free. Moving a missing file leaves a link to nothing, and moving a link
+// leaves a chain.
+fn meddle(meddling: Meddling, last: [u8], spare: Path) {
   match meddling {
     :nothing => {}
     :remove => io.remove("trip")
-    :move_onto(contents) => io.save("trip", bytes_of(contents, last))
+    :move_onto(contents) => {
+      io.save(spare, bytes_of(contents, last))
+      io.rename(spare, "trip")
+    }
+    :move_and_link => {
+      if io.list_names(".").has("trip") { io.rename("trip", spare) }
+      file_details.make_symlink(spare, "trip")
+    }
+    :link_to(contents) => {
+      io.save(spare, bytes_of(contents, last))
+      io.remove("trip")
+      file_details.make_symlink(spare, "trip")
+    }
     :write_into(contents) => {
       file = io.open_to_write("trip")
       file.resize(0)
@@ -154,27 +174,49 @@ fn named_files() -> Map<Text, List<u8>> {
   files
 }
 
+// Each name that's a link, and what it holds.
+fn links() -> Map<Text, Text> {
+  var found = Map<Text, Text>()
+  for name in io.list_names(".") {
+    target = file_details.link_target("./{name}") catch io.Error { reason: :invalid, .. } {
+      continue
+    }
+
+    found[name] = target.utf8_lossy()
+  }
+
+  found
+}
+
+fn where_it_leads(name: Str) -> Text {
+  if links().get(name) is some(next) { where_it_leads(next) } else { name }
+}
+
 test "a save replaces nothing but its game's last save, and otherwise changes no file" (
   steps: List<Meddling>,
   is_reopened: Bool,
+  begins_as_link: Bool,
 ) {
-  if is_reopened { Fs.files["trip"] = saved.encode(first()) }
+  if begins_as_link { file_details.make_symlink("kept", "trip") }
+  if is_reopened { io.save("trip", saved.encode(first())) }
   var file = if is_reopened { open("trip").0 } else { create("trip", first()) }
   var last = saved.encode(first())
   for at, meddling in steps {
-    meddle(meddling, last)
+    meddle(meddling, last, system.any_path("spare{at}"))
+    links_before = links()
     var expected = named_files()
     found = io.read("trip") catch io.Error { reason: :missing, .. } { [] }
     now = journey.after(logbook.won_with_a_loss(u32(100 + at)))
     may_save = found.is_empty() or found == last
     if may_save {
       last = saved.encode(now)
-      expected["trip"] = last
+      expected[where_it_leads("trip")] = last
     }
 
     var has_saved = true
     file.save(now) catch Refusal(_) { has_saved = false }
-    expect has_saved == may_save and named_files() == expected
+    expect has_saved == may_save and named_files() == expected and links() == links_before
+    if has_saved { expect open("trip") fails Refusal.in_use }
   }
 }
 
