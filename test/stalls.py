@@ -43,6 +43,7 @@ def signal_and_never_read_again(game, kind):
     os.kill(game.pid, kind)
     time.sleep(5)
     os.kill(game.pid, signal.SIGKILL)
+    os.waitpid(game.pid, 0)  # It has the file locked until it has gone.
 
 
 def a_signal_in_a_stall_keeps_the_try(kind):
