@@ -114,6 +114,7 @@ going back costs, and whether a practice win counts as a leg.
 - `--seed` with an existing FILE exits 2, whatever the file holds.
 - A FILE that can't be written is refused at the start, and so is a save with any byte changed or added.
 - With no terminal to play on, no FILE is created.
-- If FILE is a symbolic link, the journey is kept in the file that it leads to.
+- If FILE is a symbolic link, the journey is kept in the file that it leads to at the time of each save.
+  If that's missing it's created, and if the link itself is removed, FILE becomes a plain file again.
 - Even this game's own earlier save, or a folder, counts as another file that has taken the name. If
   another game has the file open, the save says that instead.

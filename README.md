@@ -78,7 +78,8 @@ If a save fails, the screen says so, play goes on, and later saves try again.
 
 A save goes ahead only if FILE is missing, is empty, or holds exactly the save that this game last read
 or wrote. Otherwise it fails, says that another file has taken the name, and leaves that file untouched.
-The game looks one last time just before it renames the new save into place. A file that replaces FILE,
+If FILE is a link, or a link has taken its place, that goes for the file that it leads to, and the link
+stays. The game looks one last time just before it renames the new save into place. A file that replaces FILE,
 or is written into it, in the instant between those two steps can't be protected, and is lost.
 
 The game exits with 1 if FILE can't be read or created, isn't a whole saved journey or is open in

@@ -115,7 +115,7 @@ fn play_journey(take file: SaveFile, take journey: Journey, is_new: Bool) -> u8 
     return io.report(1, "bear: can't use the terminal: {e}")
   }
 
-  if save_error is some(failure) { return report_on_file(file.path, "save", failure) }
+  if save_error is some(failure) { return report_on_file(file.named, "save", failure) }
   exit_code(ending, received)
 }
 

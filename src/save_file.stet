@@ -27,7 +27,8 @@ pub fn failure_of(work: fn() fails Refusal | io.Error) -> Failure? {
 }
 
 pub type SaveFile {
-  pub readonly path: Path,
+  // This is FILE as the player gave it. It may be a link, or become one.
+  pub readonly named: Path,
   locked: io.File,
   // The bytes that this game last read or wrote, which are all that a save may destroy.
   last_save: List<u8>,
@@ -44,7 +45,7 @@ pub fn create(named: Path, journey: Journey) -> SaveFile {
   }
 
   io.sync_parent(path)
-  SaveFile { path, locked, last_save: contents }
+  SaveFile { named, locked, last_save: contents }
 }
 
 // Returns the journey as a player comes back to it. This writes nothing.
@@ -57,36 +58,38 @@ pub fn open(named: Path) -> (SaveFile, Journey) {
   contents = locked.read_all()
   var journey = saved.decode(contents) else fail Refusal.damaged
   journey.come_back()
-  (SaveFile { path, locked, last_save: contents }, journey)
+  (SaveFile { named, locked, last_save: contents }, journey)
 }
 
 // If this fails, the file has a whole save, or else whatever someone else has put there.
 pub fn SaveFile.save(edit self, journey: Journey) {
-  _replacement = @lock_replacement()
-  check_is_ours(@path, @last_save)
+  path = file_details.resolve_link(@named)
+  _replacement = @lock_replacement(path)
+  check_is_ours(path, @last_save)
 
   contents = saved.encode(journey)
-  replacing = if io.exists(@path) { some(@last_save) } else { none }
-  @locked = put_in_place(@path, contents, replacing) catch io.Error { reason: :exists, .. } {
+  replacing = if io.exists(path) { some(@last_save) } else { none }
+  @locked = put_in_place(path, contents, replacing) catch io.Error { reason: :exists, .. } {
     fail Refusal.name_taken
   }
 
   @last_save = contents
-  io.sync_parent(@path)
+  io.sync_parent(path)
 }
 
 // Locks any file that has taken this one's place, until the result is dropped.
-fn SaveFile.lock_replacement(self) -> io.File? {
-  stat = try io.stat(@path)
+fn SaveFile.lock_replacement(self, path: Path) -> io.File? {
+  stat = try io.stat(path)
   if stat.kind is not :file or stat.is_same_file(@locked.stat()) { return none }
 
   // A file that can't be written needs no lock, since no save can replace it.
-  lock(@path) catch io.Error { reason: :denied, .. } { none }
+  lock(path) catch io.Error { reason: :denied, .. } { none }
 }
 
-// Fails unless the file is missing, is empty or holds just that save.
+// Fails unless the file is missing, is empty or holds just that save. A rename would replace a
+// link, so one that has come since the path was resolved isn't followed.
 fn check_is_ours(path: Path, last_save: [u8]) {
-  stat = io.stat(path) else return
+  stat = file_details.metadata(path, follow: false) else return
   is_ours = stat.kind is :file
     and (stat.size == 0 or (stat.size == last_save.size and io.read(path) == last_save))
   if not is_ours { fail Refusal.name_taken }
@@ -94,7 +97,7 @@ fn check_is_ours(path: Path, last_save: [u8]) {
 
 // Removes the file of a journey that couldn't be begun. If it stays, it's still a whole save.
 pub fn SaveFile.discard(self) {
-  io.remove(@path) catch _ {}
+  io.remove(file_details.resolve_link(@named)) catch _ {}
 }
 
 fn is_at(file: io.File, path: Path) -> Bool {

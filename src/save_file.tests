@@ -220,11 +220,15 @@ test "a save replaces nothing but its game's last save, and otherwise changes no
   }
 }
 
-type OddDisk = gets_a_file_during_a_sync | fails_after_renaming
+type OddDisk = gets_a_file_during_a_sync | gets_a_link_during_a_sync | fails_after_renaming
 
 OddDisk is Disk {
   fn sync_yielding(self, f: OpenFile, whole: Bool) -> Disk.sync_yielding {
     if self is :gets_a_file_during_a_sync { Fs.files["trip"] = copy "hello".bytes }
+    if self is :gets_a_link_during_a_sync {
+      meddle(:move_and_link, [], "kept") catch e { panic("{e}") }
+    }
+
     Disk.sync_yielding(f, whole)
   }
 
@@ -247,6 +251,16 @@ test "a file that arrives while a save is being written is left alone" {
   }
 
   expect Fs.files["trip"] == "hello".bytes and io.list_names(".") == ["trip"]
+}
+
+test "a link that arrives while a save is being written stays a link, and the next save follows it" {
+  var file = create("trip", first())
+  with Disk = OddDisk.gets_a_link_during_a_sync {
+    expect file.save(second()) fails Refusal.name_taken
+  }
+
+  file.save(second())
+  expect where_it_leads("trip") == "kept" and Fs.files["kept"] == saved.encode(second())
 }
 
 test "a rename that's reported as failed, but has happened, doesn't stop later saves" {
