@@ -262,3 +262,20 @@ test "a link to another journey is left alone, and so is that journey" with scen
     expect read_file_bytes("keep/trip") == saved.encode(Journey.new(20))
   })
 }
+
+test "a journey in a read-only folder is refused, until the folder can be written" with scenarios {
+  scenarios.run(main.main, autostart: false, () => {
+    io.make_folders("dir")
+    quit(start_game("--journey dir/trip --seed 7", "3 lives"))
+    before = read_file_bytes("dir/trip")
+    file_details.chmod("dir", 0o555)
+    for name in ["dir/trip", "dir/new"] {
+      expect_refusal("--journey {name}", "bear: can't open {name}: access is denied")
+    }
+
+    expect io.list_names("dir") == ["trip"] and read_file_bytes("dir/trip") == before
+    file_details.chmod("dir", 0o755)
+    _ = start_game("--journey dir/trip", "journey 7  leg 1 of 5  3 lives")
+    expect io.list_names("dir") == ["trip"] and read_file_bytes("dir/trip") == before
+  })
+}
