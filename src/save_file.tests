@@ -307,3 +307,29 @@ test "a file that an older build wrote counts as the save that was last read" {
   file.save(second())
   expect Fs.files["trip"] == saved.encode(second())
 }
+
+test "whatever the permissions, a journey opens exactly if it can be saved, and opening changes nothing" {
+  (folder_mode, file_mode) = (each(0..8) * 0o100, each(0..8) * 0o100)
+  name = each<Path>("dir/trip", "link")
+  io.make_folders("dir")
+  file_details.make_symlink("dir/trip", "link")
+  var file = create(name, first())
+  file_details.chmod("dir/trip", file_mode)
+  file_details.chmod("dir", folder_mode)
+  can_be_saved = failure_of(() => file.save(first())) is none
+  _ = take file
+
+  Fs.ignores_modes = true
+  before = (io.stat("dir/trip"), named_files())
+  Fs.ignores_modes = false
+  expect (failure_of(() => _ = open(name)) is none) == can_be_saved
+  Fs.ignores_modes = true
+  expect (io.stat("dir/trip"), named_files()) == before and io.list_names("dir") == ["trip"]
+}
+
+test "a full disk doesn't keep a journey from opening, since it may have room later" {
+  _ = create("trip", first())
+  Fs.free_bytes = 0
+  if each(false, true) { Disk.draft.answer_next(:failed(:full)) }
+  expect open("trip").1 == first()
+}
