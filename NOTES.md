@@ -112,7 +112,8 @@ going back costs, and whether a practice win counts as a leg.
 - The screen says that a save failed until a later one works. It adds that the last good save stays,
   unless another file has taken its place.
 - `--seed` with an existing FILE exits 2, whatever the file holds.
-- A FILE that can't be written is refused at the start, and so is a save with any byte changed or added.
+- A FILE that can't be written, or whose folder can't, is refused at the start, and so is a save with any
+  byte changed or added. A journey still opens on a disk that's only full or failing for now.
 - With no terminal to play on, no FILE is created.
 - If FILE is a symbolic link, the journey is kept in the file that it leads to at the time of each save.
   If that's missing it's created, and if the link itself is removed, FILE becomes a plain file again.

@@ -82,8 +82,9 @@ If FILE is a link, or a link has taken its place, that goes for the file that it
 stays. The game looks one last time just before it renames the new save into place. A file that replaces FILE,
 or is written into it, in the instant between those two steps can't be protected, and is lost.
 
-The game exits with 1 if FILE can't be read or created, isn't a whole saved journey or is open in
-another game, or if the save on leaving fails. `--seed` with an existing FILE exits with 2.
+The game exits with 1 if FILE can't be read or created, could never be saved (as in a read-only folder),
+isn't a whole saved journey or is open in another game, or if the save on leaving fails. `--seed` with an
+existing FILE exits with 2.
 
 **How hard the legs are.** These are the scripted players' wins, on each leg of the 10,000 journeys
 that the game picks from. Practice, another lane and study each count only the ice that the columns

@@ -1,7 +1,7 @@
 // The file that a journey is kept in. A game holds a lock on it for as long as it runs.
 import file_details
 import io
-import system { Overwrite }
+import system { OpenFile, Overwrite }
 import ./journey { Journey }
 import ./saved
 
@@ -48,7 +48,7 @@ pub fn create(named: Path, journey: Journey) -> SaveFile {
   SaveFile { named, locked, last_save: contents }
 }
 
-// Returns the journey as a player comes back to it. This writes nothing.
+// Returns the journey as a player comes back to it. This changes nothing.
 pub fn open(named: Path) -> (SaveFile, Journey) {
   path = file_details.resolve_link(named)
   locked = lock(path)
@@ -57,8 +57,21 @@ pub fn open(named: Path) -> (SaveFile, Journey) {
   if (locked.read_exact(0, saved.title.size) else []) != saved.title.bytes { fail Refusal.damaged }
   contents = locked.read_all()
   var journey = saved.decode(contents) else fail Refusal.damaged
+
+  // A disk that's full, busy or failing now may be all right by the first save.
+  rehearse_save(path) catch io.Error { reason: :full | :busy | :other, .. } {}
   journey.come_back()
   (SaveFile { named, locked, last_save: contents }, journey)
+}
+
+// A save needs the folder as well as the file, so this begins one and takes it back.
+fn rehearse_save(path: Path) {
+  // A save's own kind of draft also has to keep the file's owner. It comes second, because in a
+  // read-only folder the runtime adds a message of its own to that one's failure.
+  for overwrite in [Overwrite.any_file, :writable] {
+    (_folder, draft) = open_draft(path, overwrite)
+    if Disk.unlink(draft.handle) is :failed(reason) { fail io.error(path, reason) }
+  }
 }
 
 // If this fails, the file has a whole save, or else whatever someone else has put there.
@@ -117,7 +130,17 @@ fn lock(path: Path) -> io.File {
 // first, so that there's no moment in which another game could take the file. With no save that
 // it's `replacing`, the name has to be free.
 fn put_in_place(path: Path, contents: [u8], replacing: [u8]?) -> io.File {
-  overwrite: Overwrite = if replacing is none { :nothing } else { :writable }
+  (_folder, draft) = open_draft(path, if replacing is none { :nothing } else { :writable })
+  publish(draft, path, contents, replacing) catch e {
+    _ = Disk.unlink(draft.handle)
+    fail e
+  }
+
+  draft
+}
+
+// Returns the folder too, which has to stay open for as long as the draft is unpublished.
+fn open_draft(path: Path, overwrite: Overwrite) -> (OpenFile, io.File) {
   name = path.name() else fail io.error(path, :is_folder)
   folder = match Disk.open_to_change(:path(path)) {
     :ok(opened) => opened
@@ -129,12 +152,7 @@ fn put_in_place(path: Path, contents: [u8], replacing: [u8]?) -> io.File {
     :failed(reason) => fail io.error(path, reason)
   }
 
-  publish(draft, path, contents, replacing) catch e {
-    _ = Disk.unlink(draft.handle)
-    fail e
-  }
-
-  draft
+  (folder, draft)
 }
 
 fn publish(draft: io.File, path: Path, contents: [u8], replacing: [u8]?) {

@@ -14,7 +14,7 @@ test "a file has the last journey that was saved, and nothing is left beside it"
   var file = create("trip", first())
   file.save(second())
   _ = take file
-  expect open("trip").1 == second() and Fs.files.keys() == ["trip"]
+  expect open("trip").1 == second() and named_files().keys() == ["trip"]
 }
 
 test "a file is refused while another game has it, however often that has saved" {
@@ -167,7 +167,7 @@ fn meddle(meddling: Meddling, last: [u8], spare: Path) {
   }
 }
 
-// The fake disk also has files that are still open, though they've lost their names.
+// The fake disk also keeps some files that have lost their names.
 fn named_files() -> Map<Text, List<u8>> {
   var files = copy Fs.files
   files.retain((name, _) => not name.starts_with("\0"))

@@ -1,6 +1,6 @@
 #!/usr/bin/env python3
 """Leaves a journey in the built program, PROGRAM, in the ways that only a real terminal can show."""
-import os, shutil, signal, subprocess
+import ctypes, os, shutil, signal, subprocess
 from game import PROGRAM, Game
 
 signal.alarm(100)  # Ending this script closes each game's terminal.
@@ -41,5 +41,14 @@ assert game.leave(b"q") == 0 and os.path.islink("trip-linked")
 game = Game("--journey", "trip-kept/trip")
 game.press(b"", rb"2 lives")
 assert game.leave(b"q") == 0
+
+# Programs that root starts from here on lose its right to override permissions.
+PR_CAPBSET_DROP, CAP_DAC_OVERRIDE = 24, 1
+assert os.geteuid() != 0 or ctypes.CDLL(None).prctl(PR_CAPBSET_DROP, CAP_DAC_OVERRIDE, 0, 0, 0) == 0
+os.chmod("trip-kept", 0o555)
+refused = subprocess.run([PROGRAM, "--journey", "trip-kept/trip"], capture_output=True, text=True)
+os.chmod("trip-kept", 0o755)
+assert refused.returncode == 1 and os.listdir("trip-kept") == ["trip"]
+assert refused.stderr == "bear: can't open trip-kept/trip: access is denied\n", refused.stderr
 
 assert all(name.startswith("trip") for name in os.listdir()), os.listdir()
