@@ -132,6 +132,20 @@ test "with no terminal, no journey is started, and none is removed" with scenari
   })
 }
 
+test "no journey is started unless both the keys and the pictures have a terminal" with scenarios {
+  (is_input_piped, has_piped_output) = each((true, false), (false, true), (true, true))
+  scenarios.run(main.main, autostart: false, () => {
+    game = start_command(
+      "--journey trip --seed 7",
+      piped_input: if is_input_piped { "z".bytes } else { none },
+      has_piped_output: has_piped_output,
+      has_terminal: true,
+    )
+
+    expect game.wait_for_exit(1s) == 1 and read_file_bytes("trip") is none
+  })
+}
+
 test "play goes on when the disk is full, and leaving then exits with 1" with scenarios {
   is_by_signal = each(false, true)
   scenarios.run(main.main, autostart: false, () => {
