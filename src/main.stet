@@ -5,7 +5,7 @@ import cli
 import io
 import screen_io { ScreenIo }
 import system
-import terminal { NoTerminal }
+import terminal
 import unix { SignalKind }
 import extra/term_ui as ui
 import ./app { App }
@@ -87,11 +87,13 @@ fn open_journey(path: Path, seed: Seed?) -> u8 {
 }
 
 fn play_journey(take file: SaveFile, take journey: Journey, is_new: Bool) -> u8 {
-  var save_error: Failure? = none
+  var save_error: Failure? = none, has_begun = false
   palette = terminal.palette(:output)
   (ending, received) = terminal.full_screen(
     time_to_stop,
     screen => with ScreenIo = screen.io(), ScreenIo = Display { screen } {
+      has_begun = true
+
       // An open file can't be copied, as `ui.run` would need.
       left_by = ui.run_without_undo(
         screen_options,
@@ -111,7 +113,7 @@ fn play_journey(take file: SaveFile, take journey: Journey, is_new: Bool) -> u8 
       left_by
     },
   ) catch e {
-    if is_new and e is NoTerminal(_) { file.discard() }
+    if is_new and not has_begun { file.discard() }
     return io.report(1, "bear: can't use the terminal: {e}")
   }
 
