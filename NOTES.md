@@ -1,11 +1,7 @@
 # Notes
 
 ## Open questions
-**Should a journey have marks?** The ticket for marks says "any crossing", and doesn't mention journeys.
-There it clashes with rule 8. Going back would take time and swims out of the totals, abandon a try
-without costing a life, and from a finish undo a try that has been counted. So in a journey `b` does
-nothing, and nor does `m`, since its mark could never be used. To allow them, the owner has to say what
-going back costs, and whether a practice win counts as a leg.
+None.
 
 ## Rules that must always hold
 1. The bear's whole weight is always divided among the cells it touches, also while it climbs out.
@@ -103,6 +99,7 @@ going back costs, and whether a practice win counts as a leg.
 - Going back from a win leaves the best that it set.
 
 ## Other rules of a journey
+- A journey has no marks, so `m` and `b` do nothing there.
 - The three lives are for the whole journey. A try can be given up as soon as its first gait is chosen.
 - The totals on the screen include the try in progress.
 - The fifth win and a last missed deadline show their finish first, where `r` and `n` still do nothing.

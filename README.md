@@ -39,6 +39,9 @@ The bear weighs 450 kg. Running puts that on 2 paws, sliding on 15 cells of bell
 | Gray | A sprawl. A fast slide gets over most of it |
 | Nearly black | Nothing for long |
 
+A bear that gets up to run on the thinnest pale blue ice can fall through its own cracks, since a slow
+start keeps it among them.
+
 Purple ice is cracked, and its shade says what it still bears unharmed. The legend shows each shade
 beside the whole ice that bears the same gait.
 
@@ -70,17 +73,18 @@ pause. Enter goes on from a finish, to the next leg or to the same one on fresh 
 the last life leads to a summary of each leg's tries, time and swims, with the file's quickest won journey.
 There `r` begins the same journey again, and `n` begins journey N+5.
 
-It's saved whenever a try ends, and on leaving by `q`, Ctrl-C, SIGTERM, SIGHUP or closing the terminal. It
-reopens on the same screen, paused if it was in play. Being killed loses at most the try in progress.
-A signal saves it at once, even if the terminal has stalled. The game then gives the terminal 5 s to come
-back and be restored. If it doesn't, the game still ends, about 10 s after the signal.
+It's saved whenever a try ends, and on leaving by `q`, Ctrl-C, SIGTERM, SIGHUP or closing the terminal.
+It reopens on the same screen, paused if it was in play. Being killed loses at most the try in progress.
 If a save fails, the screen says so, play goes on, and later saves try again.
+
+SIGTERM or SIGHUP saves it at once, even if the terminal has stalled. The game then gives the terminal
+5 s to come back and be restored. If it doesn't, the game still ends, about 10 s after the signal.
 
 A save goes ahead only if FILE is missing, is empty, or holds exactly the save that this game last read
 or wrote. Otherwise it fails, says that another file has taken the name, and leaves that file untouched.
 If FILE is a link, or a link has taken its place, that goes for the file that it leads to, and the link
-stays. The game looks one last time just before it renames the new save into place. A file that replaces FILE,
-or is written into it, in the instant between those two steps can't be protected, and is lost.
+stays. The game looks one last time just before it renames the new save into place. A file that
+replaces FILE, or is written into it, in the instant between those steps can't be protected, and is lost.
 
 The game exits with 1 if FILE can't be read or created, could never be saved (as in a read-only folder),
 isn't a whole saved journey or is open in another game, or if the save on leaving fails. `--seed` with an
@@ -175,7 +179,7 @@ cover the terminal: which key is which action, when ticks and keys are taken, or
   whole save.
 - A game without `--journey` uses no files.
 - Which ice and percentage each leg has, each leg's own totals, what `r` and `n` begin at the summary,
-  when a journey is saved, and which files are refused, are only tested.
+  when a journey is saved, which files are refused, and which a save may replace, are only tested.
 
 ## What's only tested
 - The bear's speeds, and when it falls in and climbs out. The tests send a swimmer at even, uneven and
@@ -191,6 +195,12 @@ cover the terminal: which key is which action, when ticks and keys are taken, or
 - Keeping a journey. The tests leave in each way while cracks grow, a plate drifts and the bear
   flounders, and compare the rest of the try tick for tick. They cut saves short, fail the disk or cut
   its power at each step of a save, and run two games at once. test/journey.py closes a real terminal.
+- That a save destroys nothing else. The tests remove, replace, rewrite, move and link the file between
+  saves, and put a file or a link in its place during one. They open it under each of its owner's
+  permissions, and its folder's, and compare that with whether a save works.
+- Slow and stalled terminals. The tests play over a link that slows or sticks at any byte, compare the
+  clock with each picture that arrives, and send signals to a game that's stuck. test/stalls.py stalls a
+  real terminal.
 - The fairness of the ice. Scripted players cross a sample of seeds on every leg, and on a smaller sample, running
   or sprawling alone doesn't. No test shows that every seed can be won. Running straight ahead and
   swimming the rest is enough on 141 of the 10,000 seeds that the game picks from, or about one in 70.
