@@ -192,8 +192,11 @@ fn where_it_leads(name: Str) -> Text {
   if links().get(name) is some(next) { where_it_leads(next) } else { name }
 }
 
+// The system follows at most 40 links in a chain.
+type Meddlings = List<Meddling> where it.size <= 12
+
 test "a save replaces nothing but its game's last save, and otherwise changes no file" (
-  steps: List<Meddling>,
+  steps: Meddlings,
   is_reopened: Bool,
   begins_as_link: Bool,
 ) {
@@ -218,6 +221,14 @@ test "a save replaces nothing but its game's last save, and otherwise changes no
     expect has_saved == may_save and named_files() == expected and links() == links_before
     if has_saved { expect open("trip") fails Refusal.in_use }
   }
+}
+
+test "a save fails, and changes nothing, if the chain of links is too long to follow" {
+  var file = create("trip", first())
+  for at in 0..41 { meddle(:move_and_link, [], system.any_path("spare{at}")) }
+  before = (named_files(), links())
+  expect file.save(second()) fails io.Error { reason: :invalid, .. }
+  expect (named_files(), links()) == before
 }
 
 type OddDisk = gets_a_file_during_a_sync | gets_a_link_during_a_sync | fails_after_renaming
