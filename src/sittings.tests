@@ -87,6 +87,20 @@ test "a kill loses only the try in progress" with scenarios {
   })
 }
 
+test "Ctrl-Z saves the try, so a kill after it loses nothing" with scenarios {
+  scenarios.run(main.main, autostart: false, () => {
+    game = start_game("--journey trip --seed 7", "3 lives")
+    game.type_text("c")
+    _ = tasks.sleep(1025ms)
+    press(game, "p", "Paused")
+    game.type_text("\x1a")
+    _ = tasks.sleep(100ms)
+    game.signal(:kill)
+    _ = game.wait_for_exit(1s)
+    press(start_game("--journey trip", "3 lives  total 1.00 s"), "", "Paused")
+  })
+}
+
 test "a file that can't be used is refused in one line, and left as it was" with scenarios {
   scenarios.run(main.main, autostart: false, () => {
     whole = saved.encode(Journey.new(7))
@@ -291,5 +305,62 @@ test "a journey in a read-only folder is refused, until the folder can be writte
     file_details.chmod("dir", 0o755)
     _ = start_game("--journey dir/trip", "journey 7  leg 1 of 5  3 lives")
     expect io.list_names("dir") == ["trip"] and read_file_bytes("dir/trip") == before
+  })
+}
+
+test "capitals work as small letters do" with scenarios {
+  scenarios.run(main.main, autostart: false, () => {
+    for (arguments, keys) in [("--seed 7", "Q"), ("--journey trip --seed 7", "CPRQ")] {
+      game = start_game(arguments, "Press Space")
+      game.type_text(keys)
+      expect game.wait_for_exit(1s) == 0
+    }
+
+    _ = start_game("--journey trip", "2 lives")
+  })
+}
+
+test "Ctrl-C exits with 1 if the save on leaving is refused" with scenarios {
+  scenarios.run(main.main, autostart: false, () => {
+    game = start_game("--journey trip --seed 7", "3 lives")
+    write_into_trip("hello")
+    game.type_text("\x03")
+    expect game.wait_for_exit(1s) == 1 and read_file_bytes("trip") == "hello".bytes
+    expect game.terminal_output().contains("bear: can't save trip: another file has taken the name")
+  })
+}
+
+test "a second game's journey keeps the name, while it's open and afterward" with scenarios {
+  scenarios.run(main.main, autostart: false, () => {
+    first = start_game("--journey trip --seed 7", "3 lives")
+    io.remove("trip")
+    second = start_game("--journey trip --seed 20", "3 lives")
+    press(first, "cpr", "2 lives")
+    expect screen_of(first).lines()[22].trim() == "Couldn't save: it's open in another game."
+
+    quit(second)
+    press(first, "cpr", "1 life")
+    expect screen_of(first).lines()[22].trim() == "Couldn't save: another file has taken the name."
+    first.type_text("q")
+    expect first.wait_for_exit(1s) == 1
+    _ = start_game("--journey trip", "journey 20  leg 1 of 5  3 lives")
+  })
+}
+
+test "once a symlink is removed, a save makes a plain file and lets go of the old one"
+    with scenarios {
+  scenarios.run(main.main, autostart: false, () => {
+    quit(start_game("--journey kept --seed 7", "3 lives"))
+    file_details.make_symlink("kept", "trip")
+    game = start_game("--journey trip", "3 lives")
+    io.remove("trip")
+    press(game, "cpr", "2 lives")
+    expect not screen_of(game).contains("Couldn't save")
+    quit(start_game("--journey kept", "3 lives"))
+
+    quit(game)
+    expect file_details.metadata("trip", follow: false)?.kind == :file
+    _ = start_game("--journey trip", "2 lives")
+    _ = start_game("--journey kept", "3 lives")
   })
 }

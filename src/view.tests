@@ -105,6 +105,13 @@ test "a pause stops the clock and the bear" {
   expect player.play("p", 10).contains("RUN") and player.app.crossing.time() == 1s
 }
 
+test "Enter changes nothing at the briefing or in a pause" {
+  var player = on_ice_7()
+  before = player.play(each("", "cp"))
+  app = player.app
+  expect player.play("\r", 5) == before and player.app == app
+}
+
 test "a pause hides nothing that play shows above the keys" {
   var player = Player()
   _ = player.play(" ", each(0, 40, 200))

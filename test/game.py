@@ -5,11 +5,14 @@ PROGRAM = os.environ["PROGRAM"]
 
 
 class Game:
-    def __init__(self, *arguments, term="xterm"):
+    def __init__(self, *arguments, term="xterm", colorterm="", errors=None):
+        """Standard error goes to the file named `errors`, or else to the terminal."""
         self.pid, self.terminal = pty.fork()
         if self.pid == 0:
             fcntl.ioctl(0, termios.TIOCSWINSZ, struct.pack("HHHH", 24, 80, 0, 0))
-            os.execve(PROGRAM, [PROGRAM, *arguments], {"TERM": term})
+            if errors:
+                os.dup2(os.open(errors, os.O_WRONLY | os.O_CREAT), 2)
+            os.execve(PROGRAM, [PROGRAM, *arguments], {"TERM": term, "COLORTERM": colorterm})
 
     def press(self, keys, pattern):
         """Types the keys, and returns the first match in what's drawn from then on."""

@@ -1,6 +1,6 @@
 #!/usr/bin/env python3
 """Leaves a journey in the built program, PROGRAM, in the ways that only a real terminal can show."""
-import ctypes, os, shutil, signal, subprocess
+import ctypes, os, re, shutil, signal, subprocess
 from game import PROGRAM, Game
 
 signal.alarm(100)  # Ending this script closes each game's terminal.
@@ -41,6 +41,35 @@ assert game.leave(b"q") == 0 and os.path.islink("trip-linked")
 game = Game("--journey", "trip-kept/trip")
 game.press(b"", rb"2 lives")
 assert game.leave(b"q") == 0
+
+# A save keeps the file's mode.
+os.chmod("trip-kept/trip", 0o600)
+game = Game("--journey", "trip-kept/trip")
+game.press(b"", rb"2 lives")
+game.press(b"cpr", rb"1 life")
+assert game.leave(b"q") == 0 and os.stat("trip-kept/trip").st_mode & 0o777 == 0o600
+game = Game("--journey", "trip-kept/trip")
+game.press(b"", rb"1 life")
+assert game.leave(b"q") == 0
+
+
+def briefing(**terminal):
+    game = Game("--journey", "trip-briefing", "--seed", "7", **terminal)
+    drawn = game.press(b"", rb"(?s)SPRAWL.*?q quit")[0]
+    assert game.leave(b"q") == 0
+    os.remove("trip-briefing")
+    return drawn
+
+
+# A journey has the colors of the terminal that it's drawn on, wherever errors go.
+for term, colorterm, sample in [
+    ("xterm-256color", "truecolor", rb"38;2;"),
+    ("xterm-256color", "", rb"38;5;"),
+    ("xterm", "", "whole/cracked ██/&& run".encode()),
+]:
+    drawn = briefing(term=term, colorterm=colorterm, errors="trip-errors")
+    assert drawn == briefing(term=term, colorterm=colorterm), (term, colorterm)
+    assert sample in drawn or sample in re.sub(rb"\x1b\[[\d;]*m", b"", drawn), drawn
 
 # Programs that root starts from here on lose its right to override permissions.
 PR_CAPBSET_DROP, CAP_DAC_OVERRIDE = 24, 1

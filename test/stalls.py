@@ -73,6 +73,15 @@ def a_terminal_that_comes_back_after_a_signal_is_put_back():
     expect_paused_early(Game("--journey", "trip"))
 
 
+def a_lone_crossing_that_is_left_in_a_stall_puts_the_terminal_back(way, code):
+    game = running_for_a_second()
+    game.take_slowly(2, 0)
+    os.write(game.terminal, way) if isinstance(way, bytes) else os.kill(game.pid, way)
+    time.sleep(1)
+    game.press(b"", rb"\x1b\[\?1049l")
+    assert game.leave(b"") == code and os.listdir() == []
+
+
 CASES = [
     (a_key_in_a_stall_stops_the_clock, b"p"),
     (a_key_in_a_stall_stops_the_clock, b"q"),
@@ -85,6 +94,8 @@ CASES = [
         for before in [b"", b"q", b"\x03", b"\x1a", signal.SIGCONT, signal.SIGWINCH]
     ],
     (a_terminal_that_comes_back_after_a_signal_is_put_back,),
+    (a_lone_crossing_that_is_left_in_a_stall_puts_the_terminal_back, signal.SIGTERM, -signal.SIGTERM),
+    (a_lone_crossing_that_is_left_in_a_stall_puts_the_terminal_back, b"q", 0),
 ]
 
 
