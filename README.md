@@ -13,8 +13,8 @@ It's best with 256 colors or more and at least 80 by 24 characters. With fewer c
 ice in shades.
 
 A slow terminal slows the game, and one that has stalled stops it. When it comes back, play goes on from
-there, and keys that were typed meanwhile count in order. But the game can't know of output that a link
-has accepted and not yet shown. So the clock can be ahead of your screen by as many pictures as the link
+there, and keys that were typed meanwhile count in order. But the game can't know of output that a connection
+has accepted and not yet shown. So the clock can be ahead of your screen by as many pictures as the connection
 holds. A pseudo-terminal's 20 KB are about 0.25 s of running with 256 colors, but several seconds of
 sprawling with few colors, and SSH may hold much more.
 
@@ -82,7 +82,7 @@ SIGTERM or SIGHUP saves it at once, even if the terminal has stalled. The game t
 
 A save goes ahead only if FILE is missing, is empty, or holds exactly the save that this game last read
 or wrote. Otherwise it fails, says that another file has taken the name, and leaves that file untouched.
-If FILE is a link, or a link has taken its place, that goes for the file that it leads to, and the link
+If FILE is a symbolic link, or one has taken its place, that goes for the file that it leads to, and the link
 stays. The game looks one last time just before it renames the new save into place. A file that
 replaces FILE, or is written into it, in the instant between those steps can't be protected, and is lost.
 
@@ -198,7 +198,7 @@ cover the terminal: which key is which action, when ticks and keys are taken, or
 - That a save destroys nothing else. The tests remove, replace, rewrite, move and link the file between
   saves, and put a file or a link in its place during one. They open it under each of its owner's
   permissions, and its folder's, and compare that with whether a save works.
-- Slow and stalled terminals. The tests play over a link that slows or sticks at any byte, compare the
+- Slow and stalled terminals. The tests play over a connection that slows or sticks at any byte, compare the
   clock with each picture that arrives, and send signals to a game that's stuck. test/stalls.py stalls a
   real terminal.
 - The fairness of the ice. Scripted players cross a sample of seeds on every leg, and on a smaller sample, running

@@ -213,7 +213,7 @@ fn Bear.pace(self, sheet: Sheet) -> Pace {
     :sprawling => :sprawl
     :floundering(_) => :still
     :swimming | :climbing => {
-      if @cells_afloat(sheet).any(cell => cell.is_solid()) { :climb } else { :swim }
+      if @cells_afloat(sheet).any(cell => cell.is_solid()) { :swim_into_ice } else { :swim }
     }
   }
 }

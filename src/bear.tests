@@ -290,7 +290,7 @@ fn Approach.swim(self, edit sheet: Sheet) -> Bear {
   bear
 }
 
-// The bear has to come out sprawling, and crawl on for 5 s, and leave no mark on the ice.
+// The bear has to come out sprawling, and crawl on for 5 s, and leave the ice unharmed.
 fn Approach.expect_safe_climb(self, ice_at: fn(Point) -> ice.Cell) {
   fresh = @sheet(ice_at)
   var sheet = copy fresh

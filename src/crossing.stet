@@ -67,8 +67,8 @@ spec fn falls_in(trail: [Footprint]) -> [Point] {
   }
 }
 
-// Returns the place of each fall into the water.
-pub fn Crossing.plunges(self) -> List<Point> {
+// Returns the place where each swim began, with a fall into the water.
+pub fn Crossing.swims(self) -> List<Point> {
   claim result == falls_in(@trail)
 
   var places = List<Point>(), was_wet = false
@@ -107,11 +107,11 @@ pub fn Crossing.tick(edit self) {
   }
 
   // A swim is counted, where the bear is, exactly when a bear that was dry is now in the water.
-  claim @plunges()
+  claim @swims()
     == if @bear.is_in_water() and not (old @bear).is_in_water() {
-      (old self).plunges() + [@bear.center()]
+      (old self).swims() + [@bear.center()]
     } else {
-      (old self).plunges()
+      (old self).swims()
     }
 
   // All that a tick does to a cell: any drift that's due, and then the cracking rule, under the

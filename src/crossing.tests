@@ -22,7 +22,7 @@ test "a run over thick ice arrives dry, and the clock stops" {
   var crossing = channel(60, _ => ice.new_ice(200))
   crossing.switch_to(:run)
   crossing.wait(300)
-  expect crossing.outcome == :arrived and crossing.plunges().is_empty()
+  expect crossing.outcome == :arrived and crossing.swims().is_empty()
 
   // It takes 30 ticks to get up to speed, in 9.3 cells, and 76 for the other 45.2.
   expect crossing.time() == 5300ms
@@ -51,7 +51,7 @@ test "each fall counts as one swim, however long it lasts" {
   }
 
   expect crossing.outcome == :arrived
-  expect crossing.plunges().map(plunge => plunge.x / 10) == [2, 5]
+  expect crossing.swims().map(fall => fall.x / 10) == [2, 5]
 }
 
 // Runs off the shore into 10 columns of open water, with whole ice beyond them from column 24.
@@ -78,7 +78,7 @@ test "a swimmer climbs onto gray ice, and stays out" {
   crossing.wait_until_out()
   expect crossing.bear.center().x < 32 and crossing.bear.stance is :sprawling
   crossing.wait(40)
-  expect not crossing.bear.is_in_water() and crossing.plunges().size == 1
+  expect not crossing.bear.is_in_water() and crossing.swims().size == 1
 }
 
 test "a swimmer climbs onto the thinnest gray ice at a slant" {
@@ -109,7 +109,7 @@ test "a slide in the corner of the shore isn't a swim" {
   for _ in 0..2 { crossing.steer(:north_east) }
   crossing.switch_to(:slide)
   crossing.wait(5)
-  expect crossing.plunges() == []
+  expect crossing.swims() == []
 }
 
 test "a loose plate carries the bear, and fast ice doesn't" {
@@ -122,7 +122,7 @@ test "a loose plate carries the bear, and fast ice doesn't" {
   crossing.switch_to(each(Gait.run, Gait.sprawl))
   crossing.wait(10 * ticks_per_drift)
   expect crossing.bear.center().y == 20 + rows_carried
-  expect crossing.is_adrift == (rows_carried > 0) and crossing.plunges().is_empty()
+  expect crossing.is_adrift == (rows_carried > 0) and crossing.swims().is_empty()
 }
 
 // Cuts the ice along the row `gap_y`, so that what's south of it is a loose plate.
@@ -226,7 +226,7 @@ test "a bear that swims the gale's lead in time still wins" {
   (pack_x, outcome) = each((114, Outcome.arrived), (122, Outcome.too_late))
   var crossing = channel(pack_x, _ => ice.new_ice(250))
   crossing.wait(deadline)
-  expect crossing.outcome == outcome and crossing.time() > 64s and crossing.plunges().size == 1
+  expect crossing.outcome == outcome and crossing.time() > 64s and crossing.swims().size == 1
 }
 
 fn Crossing.cracked_ice(self) -> List<Cell> {

@@ -31,7 +31,7 @@ pub fn show(
   is_practice: Bool,
   palette: ColorSupport,
 ) {
-  swims = crossing.plunges().size.with_noun("swim", "swims")
+  swims = crossing.swims().size.with_noun("swim", "swims")
   summary = "  {hud.seconds(crossing.time())}, {swims}"
 
   // There's no room in 80 columns for both "practice" and the longer words.
@@ -89,10 +89,10 @@ fn trail_pixels(crossing: Crossing) -> Map<Point, Pixel> {
     pixels[footprint.at] = Pixel { paint: trail_paint(footprint.pose) }
   }
 
-  for plunge in crossing.plunges() {
+  for fall in crossing.swims() {
     for arm in -2..=2 {
-      pixels[plunge.plus(Point { x: arm, y: arm })] = Pixel { paint: :swam }
-      pixels[plunge.plus(Point { x: arm, y: -arm })] = Pixel { paint: :swam }
+      pixels[fall.plus(Point { x: arm, y: arm })] = Pixel { paint: :swam }
+      pixels[fall.plus(Point { x: arm, y: -arm })] = Pixel { paint: :swam }
     }
   }
 

@@ -212,9 +212,9 @@ test "the whole map shows a break of one cell, wherever it is in its square" {
   crossing = cross_beside_a_break(step)
 
   // A square is drawn as one of its cells, and darkened if the break is in another.
-  mark: Look = if step == (Point { x: 0, y: 2 }) { :navy } else { :gray }
+  shown: Look = if step == (Point { x: 0, y: 2 }) { :navy } else { :gray }
   whole_map = screens.pixels(finish_frame(crossing, (80, 23)).runs()[1..9])
-  expect whole_map[2][9..12].map(color => look_of(color)) == [:white, mark, :white]
+  expect whole_map[2][9..12].map(color => look_of(color)) == [:white, shown, :white]
 
   glyphs = finish_frame(crossing, (80, 23), palette: :no_color).text().lines()[2]
   expect glyphs.char_list()[9..12] == ['█', ' ', '█']

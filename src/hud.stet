@@ -55,7 +55,7 @@ pub fn status_line(crossing: Crossing) {
       Run { text: "  wind " },
       Run { text: gauge(ticks * 11 / (wind.deadline + 1), 10), style: wind_style },
       Run { text: " {time_left} s left".pad_start(10), style: wind_style },
-      Run { text: "  swims {crossing.plunges().size}" },
+      Run { text: "  swims {crossing.swims().size}" },
     ],
     wraps: false,
   )

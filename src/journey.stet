@@ -49,7 +49,7 @@ pub fn Journey.total(self) -> Tally {
   Tally {
     tries: ended.tries + 1,
     ticks: ended.ticks + app.crossing.trail.size,
-    swims: ended.swims + app.crossing.plunges().size,
+    swims: ended.swims + app.crossing.swims().size,
   }
 }
 
@@ -59,14 +59,14 @@ spec fn has_entered(before: Logbook, crossing: Crossing, after: Logbook) -> Bool
     and after.tries == before.tries + [last]
     and last.is_won == (crossing.outcome == :arrived)
     and last.ticks == crossing.trail.size
-    and last.swims == crossing.plunges().size
+    and last.swims == crossing.swims().size
 }
 
 fn enter(edit logbook: Logbook, crossing: Crossing) {
   proved require logbook.fate() is none
   claim has_entered(old logbook, crossing, logbook)
 
-  logbook.add(crossing.outcome == :arrived, crossing.trail.size, crossing.plunges().size)
+  logbook.add(crossing.outcome == :arrived, crossing.trail.size, crossing.swims().size)
 }
 
 // Returns true if the journey has moved on, to another try or to its summary.
@@ -139,7 +139,7 @@ pub fn Journey.tick(edit self) -> Bool {
     @app is some(app)
       and @total().ticks == (old self).total().ticks + 1
       and @total().swims - (old self).total().swims
-        == app.crossing.plunges().size - before.crossing.plunges().size
+        == app.crossing.swims().size - before.crossing.swims().size
   }
 
   edit app = @app else return false

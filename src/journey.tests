@@ -101,7 +101,7 @@ test "giving up costs a life and its time, and the last life ends the journey" {
 test "the swims of a try that's given up count, as they did while it went on" {
   var journey = Journey.new(7)
   journey.do([:switch_to(:run)])
-  while journey.crossing().plunges().is_empty() { journey.do([], 1) }
+  while journey.crossing().swims().is_empty() { journey.do([], 1) }
   total = Tally { tries: 1, ticks: journey.crossing().trail.size, swims: 1 }
   expect journey.total() == total
   journey.do([:pause, :retry])
@@ -111,7 +111,7 @@ test "the swims of a try that's given up count, as they did while it went on" {
 test "a missed deadline costs one life and 70 s, once, and Enter brings fresh ice" {
   var journey = Journey.new(7)
   miss_the_deadline(edit journey)
-  total = Tally { tries: 1, ticks: 1400, swims: journey.crossing().plunges().size }
+  total = Tally { tries: 1, ticks: 1400, swims: journey.crossing().swims().size }
   journey.do([:retry, :next_ice, :pause, :retry, :run_or_slide], 10)
   expect journey.phase() == :finished and journey.logbook.lives() == 2 and journey.total() == total
 
@@ -127,7 +127,7 @@ test "five wins lead to the summary, and their sum is the best" {
     expect journey.leg() == leg and journey.logbook.best is none
     win(edit journey)
     ticks += journey.crossing().trail.size
-    swims += journey.crossing().plunges().size
+    swims += journey.crossing().swims().size
     expect journey.leg() == leg and not journey.act(:next_ice) and journey.act(:go_on)
   }
 

@@ -6,14 +6,15 @@ import ./heading { Heading }
 
 pub type Vector = vectors.Vec2<F64>
 
-// `cruise` is the speed that a pace settles at, and `turn` is in radians.
-pub table Pace | cruise: F64 | gain: F64 | loss: F64 | turn: F64 {
-  run          | 0.6         | 0.02      | 0.0       | 0.25
-  slide        | 0.0         | 0.0       | 0.006     | 0.03
-  sprawl       | 0.08        | 0.02      | 0.1       | 0.5
-  swim         | 0.12        | 0.01      | 0.1       | 0.5
-  climb        | 0.06        | 0.01      | 0.1       | 0.5
-  still        | 0.0         | 0.0       | 0.2       | 0.5
+// `cruise` is the speed that a pace settles at, and `turn` is in radians. A swimmer goes at
+// `swim_into_ice` whenever there's ice in its way, whether or not it's climbing out.
+pub table Pace  | cruise: F64 | gain: F64 | loss: F64 | turn: F64 {
+  run           | 0.6         | 0.02      | 0.0       | 0.25
+  slide         | 0.0         | 0.0       | 0.006     | 0.03
+  sprawl        | 0.08        | 0.02      | 0.1       | 0.5
+  swim          | 0.12        | 0.01      | 0.1       | 0.5
+  swim_into_ice | 0.06        | 0.01      | 0.1       | 0.5
+  still         | 0.0         | 0.0       | 0.2       | 0.5
 }
 
 // The fraction of its speed that a body loses for each radian that it turns.

@@ -1,14 +1,14 @@
 import ./grid { Point }
 import ./ice { Sheet }
 
-table drawn_cell(mark: u8) -> Cell {
+table drawn_cell(letter: u8) -> Cell {
   'S'  => :shore
   'P'  => :pack
   '#'  => ice.new_ice(100)
   else => :sea
 }
 
-table mark_of(cell: Cell) -> u8 {
+table letter_of(cell: Cell) -> u8 {
   :shore       => 'S'
   :pack        => 'P'
   :ice(_)      => '#'
@@ -20,7 +20,7 @@ fn drifted(rows: [Str]) -> List<Text> {
   var sheet = Sheet.new(point => drawn_cell(rows.get(point.y)?.get(point.x) else '.'))
   _ = sheet.drift()
   List.filled_by(rows.size, y => {
-    List.filled_by(rows[y].size, x => mark_of(sheet.at(Point { x, y }))).utf8_lossy()
+    List.filled_by(rows[y].size, x => letter_of(sheet.at(Point { x, y }))).utf8_lossy()
   })
 }
 
@@ -58,7 +58,7 @@ test "a plate drifts off the map, and doesn't come back at the top" {
   expect sheet.cells.all(cell => cell is :sea)
 }
 
-test "a plate keeps its cracks, and comes loose when its last link breaks" {
+test "a plate keeps its cracks, and comes loose when the last ice that holds it breaks" {
   var sheet =
     Sheet.new(point => drawn_cell(if point.y == 0 { "S###".get(point.x) else '.' } else { '.' }))
   sheet.press([ice.Load { at: Point { x: 3, y: 0 }, grams: 220_000 }])

@@ -10,8 +10,8 @@ pub fn Pose.is_wet(self) -> Bool { self is :afloat | :climbing }
 // A `contact` touches the ice, and a `submerged` part is in the water. The rest are held clear.
 pub type Part = contact | submerged | fur | ear | nose
 
-// `at` is measured from the bear's center.
-pub data Mark { at: Point, part: Part } where at.x.abs() <= radius and at.y.abs() <= radius
+// One cell of the bear's drawing. `at` is measured from the bear's center.
+pub data BodyCell { at: Point, part: Part } where at.x.abs() <= radius and at.y.abs() <= radius
 
 const radius = 5
 
@@ -97,53 +97,53 @@ table part_drawn_as(letter: u8) -> Part? {
   else => none
 }
 
-fn read_marks(drawing: Str, heading: Heading) -> List<Mark> {
-  var marks = List<Mark>()
+fn read_body(drawing: Str, heading: Heading) -> List<BodyCell> {
+  var cells = List<BodyCell>()
   for y, line in drawing.lines() {
     row = line.words().get(Int(heading) % 2) else panic("a drawing has two halves")
     for x, letter in row.bytes {
       part = part_drawn_as(letter) else continue
       var at = Point { x: x - radius, y: y - radius }
       for _ in 0..(Int(heading) + 1) / 2 { at = Point { x: -at.y, y: at.x } }
-      marks.push(Mark { at, part })
+      cells.push(BodyCell { at, part })
     }
   }
 
-  marks
+  cells
 }
 
 // By pose, and then by heading.
-const shapes: List<List<List<Mark>>> = [
+const shapes: List<List<List<BodyCell>>> = [
   upright_drawing,
   belly_drawing,
   spread_drawing,
   afloat_drawing,
   climbing_drawing,
-].map(drawing => Heading.all.map(heading => read_marks(drawing, heading)))
+].map(drawing => Heading.all.map(heading => read_body(drawing, heading)))
 
-pub fn Pose.marks(self, heading: Heading) -> [Mark] { shapes[Int(self)][Int(heading)] }
+pub fn Pose.body(self, heading: Heading) -> [BodyCell] { shapes[Int(self)][Int(heading)] }
 
 // The cells that the bear lies on in this pose, if its center is at `center`.
 pub fn Pose.underside(self, heading: Heading, center: Point) -> List<Point> {
   claim every point in result { grid.are_within(point, center, 5) }
 
-  @marks(heading)
-    .filter(mark => mark.part is :contact | :submerged)
-    .map(mark => center.plus(mark.at))
+  @body(heading)
+    .filter(cell => cell.part is :contact | :submerged)
+    .map(cell => center.plus(cell.at))
 }
 
 // A swimmer's trunk, measured from its center: what's submerged, and the fur that's no farther
 // forward than that. A pose that's out of the water has none.
 pub fn Pose.wet_trunk(self, heading: Heading) -> List<Point> {
-  marks = @marks(heading)
-  front = marks.filter(mark => mark.part is :submerged).map(mark => mark.ahead(heading)).max()
+  cells = @body(heading)
+  front = cells.filter(cell => cell.part is :submerged).map(cell => cell.ahead(heading)).max()
     else return []
-  marks
-    .filter(mark => mark.part is :submerged | :fur and mark.ahead(heading) <= front)
-    .map(mark => mark.at)
+  cells
+    .filter(cell => cell.part is :submerged | :fur and cell.ahead(heading) <= front)
+    .map(cell => cell.at)
 }
 
-fn Mark.ahead(self, heading: Heading) -> Int { @at.x * heading.step.x + @at.y * heading.step.y }
+fn BodyCell.ahead(self, heading: Heading) -> Int { @at.x * heading.step.x + @at.y * heading.step.y }
 
 test "a pose spreads the load as widely whichever way the bear faces" {
   heading = each(Heading.all)
@@ -156,6 +156,6 @@ test "a pose spreads the load as widely whichever way the bear faces" {
 
 test "the nose points along the heading" {
   heading = each(Heading.all)
-  nose = each(Pose.all).marks(heading).first_where(mark => mark.part is :nose) else panic("no nose")
+  nose = each(Pose.all).body(heading).first_where(cell => cell.part is :nose) else panic("no nose")
   expect Point { x: nose.at.x.sign(), y: nose.at.y.sign() } == heading.step
 }

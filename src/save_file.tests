@@ -174,8 +174,8 @@ fn named_files() -> Map<Text, List<u8>> {
   files
 }
 
-// Each name that's a link, and what it holds.
-fn links() -> Map<Text, Text> {
+// Each name that's a symbolic link, and what it holds.
+fn symlinks() -> Map<Text, Text> {
   var found = Map<Text, Text>()
   for name in io.list_names(".") {
     target = file_details.link_target("./{name}") catch io.Error { reason: :invalid, .. } {
@@ -189,7 +189,7 @@ fn links() -> Map<Text, Text> {
 }
 
 fn where_it_leads(name: Str) -> Text {
-  if links().get(name) is some(next) { where_it_leads(next) } else { name }
+  if symlinks().get(name) is some(next) { where_it_leads(next) } else { name }
 }
 
 // The system follows at most 40 links in a chain.
@@ -206,7 +206,7 @@ test "a save replaces nothing but its game's last save, and otherwise changes no
   var last = saved.encode(first())
   for at, meddling in steps {
     meddle(meddling, last, system.any_path("spare{at}"))
-    links_before = links()
+    symlinks_before = symlinks()
     var expected = named_files()
     found = io.read("trip") catch io.Error { reason: :missing, .. } { [] }
     now = journey.after(logbook.won_with_a_loss(u32(100 + at)))
@@ -218,7 +218,7 @@ test "a save replaces nothing but its game's last save, and otherwise changes no
 
     var has_saved = true
     file.save(now) catch Refusal(_) { has_saved = false }
-    expect has_saved == may_save and named_files() == expected and links() == links_before
+    expect has_saved == may_save and named_files() == expected and symlinks() == symlinks_before
     if has_saved { expect open("trip") fails Refusal.in_use }
   }
 }
@@ -226,9 +226,9 @@ test "a save replaces nothing but its game's last save, and otherwise changes no
 test "a save fails, and changes nothing, if the chain of links is too long to follow" {
   var file = create("trip", first())
   for at in 0..41 { meddle(:move_and_link, [], system.any_path("spare{at}")) }
-  before = (named_files(), links())
+  before = (named_files(), symlinks())
   expect file.save(second()) fails io.Error { reason: :invalid, .. }
-  expect (named_files(), links()) == before
+  expect (named_files(), symlinks()) == before
 }
 
 type OddDisk = gets_a_file_during_a_sync | gets_a_link_during_a_sync | fails_after_renaming

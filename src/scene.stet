@@ -91,17 +91,17 @@ fn bear_pixels(bear: Bear, ticks: Int) -> Map<Point, Pixel> {
     for paw in stride.paws { pixels[paw] = Pixel { paint: :paw } }
   }
 
-  for mark in bear.pose().marks(bear.heading) {
+  for cell in bear.pose().body(bear.heading) {
     // The spine catches the light, and a swimmer's back ripples.
-    ripple = if mark.part is :submerged {
-      (mark.at.x + mark.at.y + ticks / 4).floor_mod(2) * 25
+    ripple = if cell.part is :submerged {
+      (cell.at.x + cell.at.y + ticks / 4).floor_mod(2) * 25
     } else {
       0
     }
 
-    from_spine = (mark.at.x * bear.heading.step.y - mark.at.y * bear.heading.step.x).abs()
+    from_spine = (cell.at.x * bear.heading.step.y - cell.at.y * bear.heading.step.x).abs()
     light = 108 - 7 * min(from_spine, 3) - ripple
-    pixels[bear.center().plus(mark.at)] = Pixel { paint: part_paint(mark.part), light }
+    pixels[bear.center().plus(cell.at)] = Pixel { paint: part_paint(cell.part), light }
   }
 
   pixels
@@ -175,8 +175,8 @@ fn shadow_of(bear: Bear) -> Map<Point, Int> {
     (Heading.east, 20),
     (Heading.south, 36),
   ] {
-    for mark in bear.pose().marks(bear.heading) {
-      shadow[bear.center().plus(mark.at).plus(side.step)] = depth
+    for cell in bear.pose().body(bear.heading) {
+      shadow[bear.center().plus(cell.at).plus(side.step)] = depth
     }
   }
 

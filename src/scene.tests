@@ -132,7 +132,7 @@ test "the rim is there from the fall until the bear is out, with few colors too"
     crossing.tick()
   }
 
-  expect crossing.plunges().size == 1 and not crossing.bear.is_in_water()
+  expect crossing.swims().size == 1 and not crossing.bear.is_in_water()
 }
 
 test "most of the view is ahead of the bear, and a splash hides only what's near it" {
@@ -158,7 +158,7 @@ test "the bear's outline never makes the ice look stronger" {
   }
 }
 
-type Fate = no_mark | cracks | falls_in
+type Fate = unharmed | cracks | falls_in
 
 // What comes of running off the shore onto this ice, and going on for 4 s in this gait.
 fn fate_on(cell: Cell, gait: Gait) -> Fate {
@@ -171,16 +171,16 @@ fn fate_on(cell: Cell, gait: Gait) -> Fate {
     if bear.is_in_water() { return :falls_in }
   }
 
-  if sheet.cells.all(after => after is :shore or after == cell) { :no_mark } else { :cracks }
+  if sheet.cells.all(after => after is :shore or after == cell) { :unharmed } else { :cracks }
 }
 
 test "ice of each color bears what README.md says it does" {
   cell = ice.new_ice(each(1..=250))
   match look_of(cell_pixel(cell, origin, 0).color()) {
-    :white => expect fate_on(cell, :run) is :no_mark
+    :white => expect fate_on(cell, :run) is :unharmed
     :pale_blue => expect fate_on(cell, :run) is :cracks
-    :blue => expect fate_on(cell, :slide) is :no_mark and fate_on(cell, :run) is not :no_mark
-    :gray => expect fate_on(cell, :sprawl) is :no_mark and fate_on(cell, :slide) is not :no_mark
+    :blue => expect fate_on(cell, :slide) is :unharmed and fate_on(cell, :run) is not :unharmed
+    :gray => expect fate_on(cell, :sprawl) is :unharmed and fate_on(cell, :slide) is not :unharmed
     :nearly_black => expect fate_on(cell, :sprawl) is :falls_in
     else => panic("that's no color of whole ice")
   }
@@ -189,7 +189,7 @@ test "ice of each color bears what README.md says it does" {
 test "cracked ice of each shade bears what README.md says it does" {
   cell = left_with(250, each(1, 14_999, 15_000, 29_999, 30_000, 224_999, 225_000, 624_999))
   :purple(shade) = look_of(cell_pixel(cell, origin, 0).color()) else panic("a crack is purple")
-  unharmed_by = Gait.all.map(gait => fate_on(cell, gait) is :no_mark)
+  unharmed_by = Gait.all.map(gait => fate_on(cell, gait) is :unharmed)
   expect unharmed_by == [shade is :lightest, shade is :lightest | :light, shade is not :darkest]
 }
 

@@ -5,7 +5,7 @@ import extra/tui { Color, Run }
 import ./crossing { Crossing }
 import ./grid { Point }
 import ./ice { Cell }
-import ./pose { Mark }
+import ./pose { BodyCell }
 
 pub type Shade = lightest | light | dark | darkest
 
@@ -171,22 +171,22 @@ fn is_beside(at: Point, cells: Set<Point>) -> Bool {
 }
 
 // A swimmer's trunk is all of it but its limbs, and its head, which is within 3 cells of its nose.
-fn wet_trunk(marks: [Mark], nose: Mark) -> List<Mark> {
-  if not marks.any(mark => mark.part is :submerged) { return [] }
-  marks.filter(mark => {
-    from_nose = max((mark.at.x - nose.at.x).abs(), (mark.at.y - nose.at.y).abs())
-    mark.part is :submerged or (mark.part is :fur and from_nose > 3)
+fn wet_trunk(drawing: [BodyCell], nose: BodyCell) -> List<BodyCell> {
+  if not drawing.any(cell => cell.part is :submerged) { return [] }
+  drawing.filter(cell => {
+    from_nose = max((cell.at.x - nose.at.x).abs(), (cell.at.y - nose.at.y).abs())
+    cell.part is :submerged or (cell.part is :fur and from_nose > 3)
   })
 }
 
 // Finds the bear by its black nose, and checks each pixel against the cell that's so far from that.
 pub fn check_scene(picture: [List<Color>], crossing: Crossing) {
   bear = crossing.bear
-  marks = bear.pose().marks(bear.heading)
-  var body = Set.of(marks.map(mark => bear.center().plus(mark.at)) + bear.touched(crossing.sheet))
+  drawing = bear.pose().body(bear.heading)
+  var body = Set.of(drawing.map(cell => bear.center().plus(cell.at)) + bear.touched(crossing.sheet))
   if bear.stance is :running(stride) { body.extend(stride.paws) }
-  nose = marks.first_where(mark => mark.part is :nose) else panic("the bear has a nose")
-  trunk = Set.of(wet_trunk(marks, nose).map(mark => bear.center().plus(mark.at)))
+  nose = drawing.first_where(cell => cell.part is :nose) else panic("the bear has a nose")
+  trunk = Set.of(wet_trunk(drawing, nose).map(cell => bear.center().plus(cell.at)))
   nose_pixels = find_all(picture, :rgb(0, 0, 0))
   zoom = nose_pixels.size.isqrt()
   expect zoom >= 1

@@ -1,10 +1,10 @@
-// These tests play over a link that's slow or stalled. Time is simulated.
+// These tests play over a connection that's slow or stalled. Time is simulated.
 import system { FakeDisk }
 import unix { SignalKind }
 import extra/tui { Frame }
 import ./app
 import ./journey { Journey }
-import ./links { Sitting, Trouble, no_trouble, play }
+import ./connection { Sitting, Trouble, no_trouble, play }
 import ./saved
 
 with Fs, Disk, FileInfo, FileControl = FakeDisk.new()
@@ -26,7 +26,7 @@ fn clock_in(frame: Frame) -> Duration {
 type Tenths = Int where 0 <= it <= 40
 type Bytes = Size where it <= 40_000
 
-test "whatever the link does, the clock is within 1 s of the last picture that was taken whole" (
+test "whatever the connection does, the clock is within 1 s of the last picture that was taken whole" (
   start: Tenths,
   length: Tenths,
   room: Bytes,
@@ -101,7 +101,7 @@ table keys_of(upset: Upset) -> Str {
   else    => ""
 }
 
-test "a signal keeps the journey, on any screen, wherever the link has stuck for good" (
+test "a signal keeps the journey, on any screen, wherever the connection has stuck for good" (
   screen: Screen,
   upset: Upset,
   room: Bytes,

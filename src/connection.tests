@@ -1,4 +1,4 @@
-// Runs the real main at the far end of a link that's slow, or stalled, for a while.
+// Runs the real main at the far end of a connection that's slow, or stalled, for a while.
 import sockets { FakeSignals }
 import system { FakeDisk, FakeEnv, FakeLog, FakeStdin, Stdout }
 import tasks
@@ -8,7 +8,8 @@ import ./main
 
 with Fs, Disk, FileInfo, FileControl = FakeDisk.new()
 
-// From `start` to `end`, the link takes only `room` bytes and then `rate` more in each second.
+// From `start` to `end`, the connection takes only `room` bytes and then `rate` more in each
+// second.
 pub data Trouble { start: Duration, end: Duration, room: Size = 0, rate: Size = 0 }
 
 pub const no_trouble = Trouble { start: 0s, end: 0s }
@@ -19,12 +20,12 @@ pub data Picture { time: Duration, frame: Frame }
 pub data Sitting {
   exit_code: u8,
   pictures: List<Picture>,
-  // What the file `trip` held when the game first blocked on the link. Nothing runs after that for
-  // as long as the link is stalled, so this is all that a signal would leave.
+  // What the file `trip` held when the game first blocked on the connection. Nothing runs after
+  // that for as long as the connection is stalled, so this is all that a signal would leave.
   file_when_blocked: List<u8>?,
 }
 
-type Link {
+type Connection {
   trouble: Trouble,
   opened: MonotonicTime,
   taken_in_trouble: Int = 0,
@@ -33,10 +34,10 @@ type Link {
   file_when_blocked: List<u8>? = none,
 }
 
-shared port FarEnd = Link { accept, keep_picture, block, sitting }
+shared port FarEnd = Connection { accept, keep_picture, block, sitting }
 
 // Returns how many of the bytes the terminal takes now.
-fn Link.accept(edit self, data: [u8]) -> Size {
+fn Connection.accept(edit self, data: [u8]) -> Size {
   now = Clock.monotonic() - @opened
   var size = data.size
   if @trouble.start <= now < @trouble.end {
@@ -49,15 +50,15 @@ fn Link.accept(edit self, data: [u8]) -> Size {
   size
 }
 
-fn Link.keep_picture(edit self) {
+fn Connection.keep_picture(edit self) {
   @pictures.push(Picture { time: Clock.monotonic() - @opened, frame: @pane.frame(0) })
 }
 
-fn Link.block(edit self, file: [u8]) {
+fn Connection.block(edit self, file: [u8]) {
   if @file_when_blocked is none { @file_when_blocked = copy file }
 }
 
-fn Link.sitting(self, exit_code: u8) -> Sitting {
+fn Connection.sitting(self, exit_code: u8) -> Sitting {
   Sitting { exit_code, pictures: @pictures, file_when_blocked: @file_when_blocked }
 }
 
@@ -100,7 +101,7 @@ pub fn play(
       Signals = FakeSignals.new(),
       Stdin = FakeStdin { input: [], stays_open: true },
       Terminal = FakeTerminal.new(),
-      FarEnd = Link { trouble, opened: Clock.monotonic() },
+      FarEnd = Connection { trouble, opened: Clock.monotonic() },
       Stdout = NearEnd {} {
     Env.arguments = arguments.words().map(word => copy word)
     Env.vars["TERM"] = "xterm-256color"
