@@ -72,9 +72,8 @@ pub fn journey_line(journey: Journey) {
 }
 
 pub fn save_warning(failure: Failure) {
-  // A save is refused when another file is where the last one was.
-  comfort = if failure.is_refusal { "" } else { " The last good save stays." }
-  ui.label(" Couldn't save: {failure.why}.{comfort}", style: Style { color: :red, bold: true })
+  comfort = if failure.may_have_lost_last_save() { "" } else { " The last good save stays." }
+  ui.label(" Couldn't save: {failure.why()}.{comfort}", style: Style { color: :red, bold: true })
 }
 
 // The most pressing thing to tell the player, if there's any.

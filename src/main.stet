@@ -69,7 +69,7 @@ fn play_crossings(seed: Seed) -> u8 {
 }
 
 fn report_on_file(path: Path, what: Str, failure: Failure) -> u8 {
-  io.report(1, "bear: {system.unquoted_line("can't {what} {path.display()}: {failure.why}")}")
+  io.report(1, "bear: {system.unquoted_line("can't {what} {path.display()}: {failure.why()}")}")
 }
 
 fn open_journey(path: Path, seed: Seed?) -> u8 {

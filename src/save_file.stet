@@ -1,7 +1,9 @@
 // The file that a journey is kept in. A game holds a lock on it for as long as it runs.
+//
+// What a save may replace is decided in `SaveFile.save`, by `check_may_replace`.
 import file_details
 import io
-import system { OpenFile, Overwrite }
+import system { FsError, OpenFile, Overwrite }
 import ./journey { Journey }
 import ./saved
 
@@ -11,15 +13,26 @@ pub table Refusal | message: Str {
   name_taken      | "another file has taken the name"
 }
 
-// Why a file couldn't be opened or saved, for the player.
-pub data Failure { why: Text, is_refusal: Bool }
+// Why a file couldn't be opened or saved.
+pub type Failure = refused(Refusal) | disk(FsError)
+
+// The reason, in words for the player.
+pub fn Failure.why(self) -> Text {
+  match self {
+    :refused(refusal) => refusal.message
+    :disk(reason) => "{reason}"
+  }
+}
+
+// A save is refused only when another file is where the last one was.
+pub fn Failure.may_have_lost_last_save(self) -> Bool { self is :refused(_) }
 
 // Returns none if the work succeeds.
 pub fn failure_of(work: fn() fails Refusal | io.Error) -> Failure? {
   work() catch e {
     return match e {
-      Refusal(refusal) => Failure { why: refusal.message, is_refusal: true }
-      io.Error(error) => Failure { why: "{error.reason}", is_refusal: false }
+      Refusal(refusal) => :refused(refusal)
+      io.Error(error) => :disk(error.reason)
     }
   }
 
@@ -36,11 +49,12 @@ pub type SaveFile {
 
 // Starts a new file for this journey.
 pub fn create(named: Path, journey: Journey) -> SaveFile {
+  // `trip/` can only name a folder. But a draft ignores the slash, and would make a file `trip`
+  // that the same command could never open again.
   if named.display().ends_with("/") { fail io.error(named, :is_folder) }
   path = file_details.resolve_link(named)
   contents = saved.encode(journey)
-  locked = put_in_place(path, contents, replacing: none) catch io.Error { reason: :exists
-      | :busy, .. } {
+  locked = put_under_free_name(path, contents) catch io.Error { reason: :exists | :busy, .. } {
     fail Refusal.in_use
   }
 
@@ -74,15 +88,28 @@ fn rehearse_save(path: Path) {
   }
 }
 
-// If this fails, the file has a whole save, or else whatever someone else has put there.
+// Removes the file of a journey that couldn't be begun. If it stays, it's still a whole save.
+pub fn SaveFile.discard(self) {
+  io.remove(file_details.resolve_link(@named)) catch _ {}
+}
+
+// A save may replace nothing, an empty file or this game's last save, and only if no other game has
+// that open. If it fails, the file has a whole save, or else whatever someone else has put there.
 pub fn SaveFile.save(edit self, journey: Journey) {
   path = file_details.resolve_link(@named)
-  _replacement = @lock_replacement(path)
-  check_is_ours(path, @last_save)
+  _held = lock_if_other(path, @locked)
+
+  // The last look below is what protects another file. But writing the draft can fail before that,
+  // as it does over a folder or a read-only file, or on a full disk. Without this first look, the
+  // player would then be told of a disk error, and that the last good save stays.
+  @check_may_replace(path)
 
   contents = saved.encode(journey)
-  replacing = if io.exists(path) { some(@last_save) } else { none }
-  @locked = put_in_place(path, contents, replacing) catch io.Error { reason: :exists, .. } {
+  @locked = (if io.exists(path) {
+    put_in_place(path, contents, :writable, last_look: () => @check_may_replace(path))
+  } else {
+    put_under_free_name(path, contents)
+  }) catch io.Error { reason: :exists, .. } {
     fail Refusal.name_taken
   }
 
@@ -90,27 +117,23 @@ pub fn SaveFile.save(edit self, journey: Journey) {
   io.sync_parent(path)
 }
 
-// Locks any file that has taken this one's place, until the result is dropped.
-fn SaveFile.lock_replacement(self, path: Path) -> io.File? {
+// Fails unless the file is missing, is empty or holds just the last save. A rename would replace a
+// link, so one that has come since the path was resolved isn't followed.
+fn SaveFile.check_may_replace(self, path: Path) {
+  stat = file_details.metadata(path, follow: false) else return
+  may_replace = stat.kind is :file
+    and (stat.size == 0 or (stat.size == @last_save.size and io.read(path) == @last_save))
+  if not may_replace { fail Refusal.name_taken }
+}
+
+// Locks any file that has taken the place of `ours`, until the result is dropped. It fails if
+// another game has that file open.
+fn lock_if_other(path: Path, ours: io.File) -> io.File? {
   stat = try io.stat(path)
-  if stat.kind is not :file or stat.is_same_file(@locked.stat()) { return none }
+  if stat.kind is not :file or stat.is_same_file(ours.stat()) { return none }
 
   // A file that can't be written needs no lock, since no save can replace it.
   lock(path) catch io.Error { reason: :denied, .. } { none }
-}
-
-// Fails unless the file is missing, is empty or holds just that save. A rename would replace a
-// link, so one that has come since the path was resolved isn't followed.
-fn check_is_ours(path: Path, last_save: [u8]) {
-  stat = file_details.metadata(path, follow: false) else return
-  is_ours = stat.kind is :file
-    and (stat.size == 0 or (stat.size == last_save.size and io.read(path) == last_save))
-  if not is_ours { fail Refusal.name_taken }
-}
-
-// Removes the file of a journey that couldn't be begun. If it stays, it's still a whole save.
-pub fn SaveFile.discard(self) {
-  io.remove(file_details.resolve_link(@named)) catch _ {}
 }
 
 fn is_at(file: io.File, path: Path) -> Bool {
@@ -126,12 +149,22 @@ fn lock(path: Path) -> io.File {
   file
 }
 
+// This needs no last look, since the rename itself fails with `exists` if anything has the name.
+fn put_under_free_name(path: Path, contents: [u8]) -> io.File {
+  put_in_place(path, contents, :nothing, last_look: () => {})
+}
+
 // Saves as `io.save` does, by renaming a draft, and returns the new file. But it locks the draft
-// first, so that there's no moment in which another game could take the file. With no save that
-// it's `replacing`, the name has to be free.
-fn put_in_place(path: Path, contents: [u8], replacing: [u8]?) -> io.File {
-  (_folder, draft) = open_draft(path, if replacing is none { :nothing } else { :writable })
-  publish(draft, path, contents, replacing) catch e {
+// first, so that there's no moment in which another game could take the file. `last_look` is called
+// just before the rename, and stops it by failing.
+fn put_in_place(
+  path: Path,
+  contents: [u8],
+  overwrite: Overwrite,
+  last_look: fn() fails Refusal | io.Error,
+) -> io.File {
+  (_folder, draft) = open_draft(path, overwrite)
+  publish(draft, path, contents, last_look) catch e {
     _ = Disk.unlink(draft.handle)
     fail e
   }
@@ -155,7 +188,7 @@ fn open_draft(path: Path, overwrite: Overwrite) -> (OpenFile, io.File) {
   (folder, draft)
 }
 
-fn publish(draft: io.File, path: Path, contents: [u8], replacing: [u8]?) {
+fn publish(draft: io.File, path: Path, contents: [u8], last_look: fn() fails Refusal | io.Error) {
   // The name never leads to a file that's only partly written, or that another game could lock.
   claim before Disk.publish(_, _, _) {
     io.File.lock returned _ and io.File.write_at returned _ and io.File.sync returned _
@@ -165,8 +198,8 @@ fn publish(draft: io.File, path: Path, contents: [u8], replacing: [u8]?) {
   draft.write_at(0, contents)
   draft.sync()
 
-  // A sync can be slow, so look again at the last moment.
-  if replacing is some(last_save) { check_is_ours(path, last_save) }
+  // A sync can be slow, so this has to come after it.
+  last_look()
   match Disk.publish(draft.handle, even_if_canceled: true, stays_open: true) {
     :done => {}
 

@@ -364,7 +364,7 @@ test "a quicker win from the mark leaves the best, and a quicker one after r tak
 }
 
 // `saves` has each journey that was saved. While `disk_problem` is set, they fail instead.
-fn full_disk() -> Failure { Failure { why: "the disk is full", is_refusal: false } }
+fn full_disk() -> Failure { :disk(:full) }
 
 type Traveler {
   journey: Journey,
