@@ -1,5 +1,6 @@
 // The terminal as the widgets use it. What it has yet to take waits in a backlog, so that one which
 // has stalled can't keep the game from hearing a signal.
+import colors { ColorSupport }
 import screen_io { ScreenIo }
 import system { Stdout }
 import terminal { Screen }
@@ -39,7 +40,8 @@ pub fn flush() {
   Stdout.write(unsent)
 }
 
-// Provide this inside the screen's own `io()`. Only `suspend` can block.
+// Reads from the screen as its own `io()` does, but writes through the backlog. Only `suspend` can
+// block.
 pub data Display { screen: Screen }
 
 pub Display is ScreenIo {
@@ -58,10 +60,32 @@ pub Display is ScreenIo {
 
   fn suspend(self) -> ScreenIo.suspend {
     flush()
-    ScreenIo.suspend()
+    with ScreenIo = @screen.io() { ScreenIo.suspend() }
   }
 
-  forward size, palette, is_full_screen, hold, release, read
+  fn size(self) -> (Int, Int) {
+    with ScreenIo = @screen.io() { ScreenIo.size() }
+  }
+
+  fn palette(self) -> ColorSupport {
+    with ScreenIo = @screen.io() { ScreenIo.palette() }
+  }
+
+  fn is_full_screen(self) -> Bool {
+    with ScreenIo = @screen.io() { ScreenIo.is_full_screen() }
+  }
+
+  fn hold(self) {
+    with ScreenIo = @screen.io() { ScreenIo.hold() }
+  }
+
+  fn release(self) {
+    with ScreenIo = @screen.io() { ScreenIo.release() }
+  }
+
+  fn read(self, max_bytes: Size) -> ScreenIo.read {
+    with ScreenIo = @screen.io() { ScreenIo.read(max_bytes) }
+  }
 }
 
 type ToBacklog {}

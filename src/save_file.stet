@@ -27,15 +27,19 @@ pub fn Failure.why(self) -> Text {
 // A save is refused only when another file is where the last one was.
 pub fn Failure.may_have_lost_last_save(self) -> Bool { self is :refused(_) }
 
-// Returns none if the work succeeds.
-pub fn failure_of(work: fn() fails Refusal | io.Error) -> Failure? {
+// Does the work, and gives its two kinds of failure one type.
+pub fn attempt<R>(work: fn() -> R fails Refusal | io.Error) -> R {
   work() catch e {
-    return match e {
-      Refusal(refusal) => :refused(refusal)
-      io.Error(error) => :disk(error.reason)
+    fail match e {
+      Refusal(refusal) => Failure.refused(refusal)
+      io.Error(error) => Failure.disk(error.reason)
     }
   }
+}
 
+// Returns none if the work succeeds.
+pub fn failure_of(work: fn() fails Refusal | io.Error) -> Failure? {
+  attempt(work) catch failure { return failure }
   none
 }
 
@@ -45,6 +49,8 @@ pub type SaveFile {
   locked: io.File,
   // The bytes that this game last read or wrote, which are all that a save may destroy.
   last_save: List<u8>,
+  // Whether this game created the file, and hasn't tried to save in it since.
+  is_unused: Bool,
 }
 
 // Starts a new file for this journey.
@@ -59,7 +65,7 @@ pub fn create(named: Path, journey: Journey) -> SaveFile {
   }
 
   io.sync_parent(path)
-  SaveFile { named, locked, last_save: contents }
+  SaveFile { named, locked, last_save: contents, is_unused: true }
 }
 
 // Returns the journey as a player comes back to it. This changes nothing.
@@ -75,7 +81,7 @@ pub fn open(named: Path) -> (SaveFile, Journey) {
   // A disk that's full, busy or failing now may be all right by the first save.
   rehearse_save(path) catch io.Error { reason: :full | :busy | :other, .. } {}
   journey.come_back()
-  (SaveFile { named, locked, last_save: contents }, journey)
+  (SaveFile { named, locked, last_save: contents, is_unused: false }, journey)
 }
 
 // A save needs the folder as well as the file, so this begins one and takes it back.
@@ -88,14 +94,16 @@ fn rehearse_save(path: Path) {
   }
 }
 
-// Removes the file of a journey that couldn't be begun. If it stays, it's still a whole save.
-pub fn SaveFile.discard(self) {
+// Removes the file of a new journey that couldn't be begun. If it stays, it's still a whole save.
+pub fn SaveFile.discard_if_unused(self) {
+  if not @is_unused { return }
   io.remove(file_details.resolve_link(@named)) catch _ {}
 }
 
 // A save may replace nothing, an empty file or this game's last save, and only if no other game has
 // that open. If it fails, the file has a whole save, or else whatever someone else has put there.
 pub fn SaveFile.save(edit self, journey: Journey) {
+  @is_unused = false
   path = file_details.resolve_link(@named)
   _held = lock_if_other(path, @locked)
 
