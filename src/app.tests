@@ -9,6 +9,16 @@ fn App.arrive(edit self, distance: Int) {
   while @phase is :playing { @tick() }
 }
 
+// A sitting that's at the finish of this crossing.
+pub fn at_the_finish(
+  take crossing: Crossing,
+  viewed: Size,
+  best: Duration?,
+  is_practice: Bool,
+) -> App {
+  App { seed: 1, crossing, phase: :finished, best, viewed, is_practice }
+}
+
 test "the best time lasts through retries, and is forgotten on new ice" {
   var app = App.new(1)
   for (distance, best) in [(55, 5300ms), (100, 5300ms), (25, 2800ms)] {

@@ -2,6 +2,7 @@
 import colors { ColorSupport }
 import extra/term_ui as ui
 import extra/tui { Frame, Run, Style }
+import ./app { App }
 import ./crossing { Crossing, Outcome }
 import ./grid { Point }
 import ./hud
@@ -22,39 +23,42 @@ table trail_paint(pose: Pose) -> Paint {
   :climbing => :swam
 }
 
-// `viewed` is the footprint that the close-up shows.
-pub fn show(
-  crossing: Crossing,
-  outcome: Outcome,
-  viewed: Size,
-  best: Duration?,
-  is_practice: Bool,
-  palette: ColorSupport,
-) {
-  swims = crossing.swims().size.with_noun("swim", "swims")
-  summary = "  {hud.seconds(crossing.time())}, {swims}"
+// A journey's finish has no record, since its best is that of all five legs.
+pub fn show(app: App, palette: ColorSupport, shows_record: Bool) {
+  top_line(app.crossing, if shows_record { record(app) } else { [] })
+  maps(app.crossing, app.crossing.trail[app.viewed].at, palette)
+  legend(palette)
+}
 
+fn top_line(crossing: Crossing, record_runs: [Run]) {
+  outcome = crossing.outcome else panic("a finish comes after its crossing has ended")
+  swims = crossing.swims().size.with_noun("swim", "swims")
+  var runs: List<Run> = [
+    Run { text: " " },
+    headline(outcome),
+    Run { text: "  {hud.seconds(crossing.time())}, {swims}" },
+  ]
+
+  runs.extend(record_runs)
+  ui.styled_text(runs, wraps: false)
+}
+
+// Says whether this was practice, and gives any best time.
+fn record(app: App) -> List<Run> {
   // There's no room in 80 columns for both "practice" and the longer words.
-  (practice, best_words) = if is_practice {
+  (practice, best_words) = if app.is_practice {
     ("  practice", "best")
   } else {
     ("", "best on this ice")
   }
 
-  record = if best is some(time) { "  ({best_words} {hud.seconds(time)})" } else { "" }
-  ui.styled_text(
-    [
-      Run { text: " " },
-      headline(outcome),
-      Run { text: summary },
-      Run { text: practice, style: hud.strong },
-      Run { text: record, style: hud.muted },
-    ],
-    wraps: false,
-  )
+  best = if app.best is some(time) { "  ({best_words} {hud.seconds(time)})" } else { "" }
+  [Run { text: practice, style: hud.strong }, Run { text: best, style: hud.muted }]
+}
 
+// The whole map, a pointer to `focus` on it, and a close-up around that.
+fn maps(crossing: Crossing, focus: Point, palette: ColorSupport) {
   trail = trail_pixels(crossing)
-  focus = crossing.trail[viewed].at
   ui.with_size((columns, rows) => {
     // The whole map gets at most half of the room.
     scale = max(grid.width.ceil_div(max(columns, 1)), grid.height.ceil_div(max(rows, 1)))
@@ -71,7 +75,9 @@ pub fn show(
       trail.get(at) else scene.cell_pixel(crossing.sheet.at(at), at, 0)
     }))
   })
+}
 
+fn legend(palette: ColorSupport) {
   hud.legend(palette, [
     ([:ran], "ran"),
     ([:slid], "slid"),

@@ -1,3 +1,4 @@
+import ./app
 import ./bear { Gait }
 import ./ice { Cell, Sheet }
 import ./players
@@ -11,10 +12,10 @@ fn finish_frame(
   palette: ColorSupport = :true_color,
   is_practice: Bool = false,
 ) -> Frame {
-  outcome = crossing.outcome else panic("it hasn't finished")
+  finished = app.at_the_finish(crossing, viewed, best, is_practice)
   var session = ui.Session.new(size)
   session.render((edit provider) => with ui.View = edit provider {
-    show(crossing, outcome, viewed, best, is_practice, palette)
+    show(finished, palette, shows_record: true)
   })
 }
 
@@ -25,7 +26,7 @@ fn shows(rows: [List<Run>], paint: Paint) -> Bool {
 }
 
 // Runs over `ground` toward a pack that's `distance` cells away, and returns the finish's top line.
-fn top_line(ground: Cell, distance: Int) -> Text {
+fn top_line_of_a_run(ground: Cell, distance: Int) -> Text {
   sheet = Sheet.new(point => if point.x < distance { ground } else { :pack })
   var crossing = Crossing.new(sheet, Point { x: 0, y: 9 })
   crossing.switch_to(:run)
@@ -33,8 +34,8 @@ fn top_line(ground: Cell, distance: Int) -> Text {
   finish_frame(crossing, (80, 23)).text().lines()[0].trim()
 }
 
-expect top_line(:shore, 55) == "Safe on the pack!  5.30 s, 0 swims"
-expect top_line(:sea, 300) == "The wind has opened the water.  70.00 s, 1 swim"
+expect top_line_of_a_run(:shore, 55) == "Safe on the pack!  5.30 s, 0 swims"
+expect top_line_of_a_run(:sea, 300) == "The wind has opened the water.  70.00 s, 1 swim"
 
 test "the whole map shows each gait that was used, and no other" {
   crossing = players.play(1, each(players.Style.only_runs, players.Style.careful(32)))

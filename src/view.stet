@@ -68,14 +68,9 @@ pub fn show(edit app: App, palette: ColorSupport) {
   handle_keys(action => app.act(action))
   if app.phase is :playing and is_tick_due() { app.tick() }
 
-  if app.crossing.outcome is some(outcome) {
-    finish.show(app.crossing, outcome, app.viewed, app.best, app.is_practice, palette)
-    hud.key_line("ice {app.seed}  {upper_keys(app.phase)}")
-  } else {
-    show_crossing(app, palette)
-    hud.key_line(upper_keys(app.phase), hud.pause_notice(app.phase))
-  }
-
+  show_try(app, palette, shows_record: true)
+  ice = if app.phase is :finished { "ice {app.seed}  " } else { "" }
+  hud.key_line("{ice}{upper_keys(app.phase)}", hud.pause_notice(app.phase))
   hud.key_line("{lower_keys(app.phase, app.mark is not none)}  q quit", hud.mark_notice(app.mark))
 }
 
@@ -98,12 +93,7 @@ pub fn show_journey(
   if journey.phase() == :playing and is_tick_due() and journey.tick() { save_error = save(journey) }
 
   if journey.app is some(app) {
-    if app.crossing.outcome is some(outcome) {
-      finish.show(app.crossing, outcome, app.viewed, none, is_practice: false, palette: palette)
-    } else {
-      show_crossing(app, palette)
-    }
-
+    show_try(app, palette, shows_record: false)
     hud.journey_line(journey)
   } else {
     summary.show(journey.logbook)
@@ -111,6 +101,14 @@ pub fn show_journey(
 
   if save_error is some(failure) { hud.save_warning(failure) }
   hud.key_line("{journey_keys(journey.phase())}  q quit", hud.pause_notice(journey.phase()))
+}
+
+fn show_try(app: App, palette: ColorSupport, shows_record: Bool) {
+  if app.phase is :finished {
+    finish.show(app, palette, shows_record)
+  } else {
+    show_crossing(app, palette)
+  }
 }
 
 fn show_crossing(app: App, palette: ColorSupport) {
