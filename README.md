@@ -219,4 +219,7 @@ Indexes and arithmetic that the compiler can't prove safe are checked as the gam
 | logbook, journey | A journey's tries, lives and best, and going from one try to the next |
 | saved, save_file | A journey as bytes, and the locked file that it's kept in |
 | display | Drawing without blocking, and what the terminal has yet to take |
-| main, view, hud, finish, summary, scene, picture | The terminal, the keys and the drawing |
+| main | The command line, taking over the terminal, and the save on leaving |
+| keys | What each key asks for, and the words that name the keys |
+| passes | Taking each key or tick, and when a journey is saved during play |
+| view, hud, finish, summary, scene, picture | The screens, and their drawing |

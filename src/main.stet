@@ -12,9 +12,9 @@ import extra/term_ui as ui
 import ./app { App }
 import ./display { Display }
 import ./journey { Journey }
+import ./passes
 import ./save_file { Failure, SaveFile, failure_of }
 import ./terrain { Seed }
-import ./view
 
 // Cross new sea ice to the pack, before the wind opens the water.
 data Options {
@@ -66,7 +66,7 @@ fn play_crossings(seed: Seed) -> u8 {
   var app = App.new(seed)
   (ending, received) = on_terminal((screen, palette) => with ScreenIo = screen {
     ui.run(edit app, screen_options, (edit draft, edit provider) => with ui.View = edit provider {
-      view.show(edit draft, palette)
+      passes.of_crossings(edit draft, palette)
     })
   })
 
@@ -84,7 +84,7 @@ fn run_journey(
 
   // An open file can't be copied, as `ui.run` would need.
   ending = ui.run_without_undo(screen_options, (edit provider) => with ui.View = edit provider {
-    view.show_journey(edit journey, edit warning, palette, now => failure_of(() => file.save(now)))
+    passes.of_journey(edit journey, edit warning, palette, now => failure_of(() => file.save(now)))
   })
 
   // This comes before the terminal is put back, since that may be gone or stuck.

@@ -1,8 +1,10 @@
 // A Session runs the view with no terminal.
 import extra/tui { Frame }
+import ./crossing
 import ./heading { Heading }
 import ./journey
 import ./logbook
+import ./passes
 import ./players
 import ./screens
 
@@ -16,7 +18,9 @@ fn Player.new(size: (Int, Int) = (80, 24)) -> Player {
 }
 
 fn Player.look(edit self) -> Frame {
-  @session.render((edit provider) => with ui.View = edit provider { show(edit @app, :true_color) })
+  @session.render((edit provider) => with ui.View = edit provider {
+    passes.of_crossings(edit @app, :true_color)
+  })
 }
 
 // Types some keys and lets some ticks pass. Returns the text that's then on the screen.
@@ -165,8 +169,10 @@ test "the legend gives each color its own advice" {
 
 test "with few colors, the legend gives each glyph its own advice" {
   var app = App.new(1), session = ui.Session.new((80, 24))
-  frame =
-    session.render((edit provider) => with ui.View = edit provider { show(edit app, :ansi16) })
+  frame = session.render((edit provider) => with ui.View = edit provider {
+    passes.of_crossings(edit app, :ansi16)
+  })
+
   expect frame.text().lines()[21]
     == " whole/cracked ██/&& run  ▓▓ run, cracks  ▒▒/%% slide  ░░/xx sprawl  ../:: swim"
 }
@@ -380,7 +386,7 @@ fn Traveler.new(take journey: Journey, size: (Int, Int) = (80, 24)) -> Traveler 
 
 fn Traveler.look(edit self) -> Frame {
   @session.render((edit provider) => with ui.View = edit provider {
-    show_journey(edit @journey, edit @save_error, :true_color, now => {
+    passes.of_journey(edit @journey, edit @save_error, :true_color, now => {
       if @disk_problem is none { @saves.push(now) }
       @disk_problem
     })
