@@ -16,12 +16,8 @@ pub fn give_up(edit journey: Journey) {
 
 // Plays the try to its finish as a careful player does.
 pub fn win(edit journey: Journey) {
-  while journey.phase() != :finished {
-    journey.do([:switch_to(players.best_gait(journey.crossing()))])
-    journey.do([:steer(players.best_heading(journey.crossing(), 32))], 4)
-  }
-
-  expect journey.crossing().outcome == :arrived
+  _ = players.win(edit journey)
+  expect journey.phase() == :finished
 }
 
 // Runs straight ahead until the water opens.

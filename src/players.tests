@@ -1,9 +1,11 @@
 // Players for the tests. They see only the grades of the ice, and do only what the keys can.
+import ./app { App }
 import ./bear { Gait }
 import ./crossing { Crossing }
 import ./grade
 import ./grid { Point }
 import ./heading { Heading }
+import ./journey { Journey }
 import ./logbook
 import ./terrain { Seed }
 import ./wind
@@ -15,18 +17,64 @@ pub type Style = careful(lane: Int) | only_runs | only_sprawls
 // A player decides five times a second.
 const ticks_per_decision = 4
 
-fn go_on(take crossing: Crossing, style: Style, ticks: Int) -> Crossing {
-  for _ in 0..ticks by ticks_per_decision {
-    if style is :careful(lane) { crossing.steer(best_heading(crossing, lane)) }
-    crossing.switch_to(match style {
-      :careful(_) => best_gait(crossing)
-      :only_runs => :run
-      :only_sprawls => :sprawl
-    })
+// Anything that has a crossing to play.
+pub trait Playable {
+  in_play(self) -> read Crossing
+  steer(edit self, goal: Heading)
+  switch_to(edit self, gait: Gait)
+  tick(edit self)
+}
 
-    for _ in 0..ticks_per_decision { crossing.tick() }
+pub Crossing is Playable {
+  fn in_play(self) -> read Crossing { self }
+  fn steer(edit self, goal: Heading) { @steer(goal) }
+  fn switch_to(edit self, gait: Gait) { @switch_to(gait) }
+  fn tick(edit self) { @tick() }
+}
+
+pub App is Playable {
+  fn in_play(self) -> read Crossing { @crossing }
+  fn steer(edit self, goal: Heading) { @act(:steer(goal)) }
+  fn switch_to(edit self, gait: Gait) { @act(:switch_to(gait)) }
+  fn tick(edit self) { @tick() }
+}
+
+pub Journey is Playable {
+  fn in_play(self) -> read Crossing { (@app else panic("it's at the summary")).crossing }
+  fn steer(edit self, goal: Heading) { _ = @act(:steer(goal)) }
+  fn switch_to(edit self, gait: Gait) { _ = @act(:switch_to(gait)) }
+  fn tick(edit self) { _ = @tick() }
+}
+
+// Plays for this many ticks, or to the finish if that's sooner. Returns how many it played.
+fn play_on(edit game: any Playable, style: Style, ticks: Int) -> Int {
+  for played in 0..ticks {
+    if game.in_play().outcome is not none { return played }
+    if played % ticks_per_decision == 0 {
+      if style is :careful(lane) { game.steer(best_heading(game.in_play(), lane)) }
+      game.switch_to(match style {
+        :careful(_) => best_gait(game.in_play())
+        :only_runs => :run
+        :only_sprawls => :sprawl
+      })
+    }
+
+    game.tick()
   }
 
+  ticks
+}
+
+// Goes on to the pack as a careful player does, from play or from the briefing. Returns how many
+// ticks that took.
+pub fn win(edit game: any Playable) -> Int {
+  ticks = play_on(edit game, :careful(32), wind.deadline)
+  expect game.in_play().outcome == :arrived
+  ticks
+}
+
+fn go_on(take crossing: Crossing, style: Style, ticks: Int) -> Crossing {
+  _ = play_on(edit crossing, style, ticks)
   crossing
 }
 
@@ -120,7 +168,7 @@ fn dangers_ahead(crossing: Crossing, heading: Heading, near: Int, far: Int) -> L
   dangers
 }
 
-pub fn best_heading(crossing: Crossing, lane: Int) -> Heading {
+fn best_heading(crossing: Crossing, lane: Int) -> Heading {
   ways: [Heading; 3] = [:east, :north_east, :south_east]
   ways.min_by(way => {
     off_lane = (crossing.bear.center().y + 8 * way.step.y - lane).abs()
@@ -128,7 +176,7 @@ pub fn best_heading(crossing: Crossing, lane: Int) -> Heading {
   }) else panic("there are three ways")
 }
 
-pub fn best_gait(crossing: Crossing) -> Gait {
+fn best_gait(crossing: Crossing) -> Gait {
   underfoot = dangers_ahead(crossing, crossing.bear.heading, -1, 5)
   if underfoot.count(danger => danger > 0) * 2 < underfoot.size { :run } else { :slide }
 }

@@ -242,18 +242,9 @@ test "at the finish the clock has stopped, and the arrows follow the trail" {
 }
 
 test "a win shows its time as the best, and the marker under the map follows the arrows" {
-  var player = Player(), ticks = 0
+  var player = Player()
   _ = player.play("c")
-  while player.app.phase is :playing {
-    if ticks % 4 == 0 {
-      player.app.act(:steer(players.best_heading(player.app.crossing, 32)))
-      player.app.act(:switch_to(players.best_gait(player.app.crossing)))
-    }
-
-    player.app.tick()
-    ticks += 1
-  }
-
+  ticks = players.win(edit player.app)
   time = "{(F64(ticks) * 0.05).to_fixed(2)} s"
   lines = player.play("").lines().map(line => "{line}")
   expect lines[0].starts_with(" Safe on the pack!  {time},")
@@ -274,13 +265,7 @@ fn on_ice_7() -> Player { Player { ..Player(), app: App.new(7) } }
 
 // Goes on as a careful player does, from play or from the briefing. Returns the finish's top line.
 fn Player.win(edit self) -> Text {
-  while @app.phase is :ready | :playing {
-    @app.act(:switch_to(players.best_gait(@app.crossing)))
-    @app.act(:steer(players.best_heading(@app.crossing, 32)))
-    for _ in 0..4 { @app.tick() }
-  }
-
-  expect @app.crossing.outcome == :arrived
+  _ = players.win(edit @app)
   @play("").lines()[0]
 }
 
