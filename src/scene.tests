@@ -198,6 +198,7 @@ fn all_kinds_of_cell() -> List<Cell> {
   List.filled_by(250, index => ice.new_ice(index + 1))
     + List.filled_by(100, percent => cracked(200, percent))
     + List.filled_by(800, index => [Cell.shore, :pack, :sea, :gap][index % 4])
+    + [cracked(120, 10)]  // A 256-color terminal once showed this deep crack as gray.
 }
 
 test "no shade or texture takes a cell out of its true color" {
@@ -214,11 +215,6 @@ fn shown_in_256_colors(cells: [Cell]) -> List<tui.Color> {
   var terminal = tui.Pane.new(cells.size, 1, 0)
   _ = terminal.push(display.draw(frame))
   screens.pixels(terminal.frame(0).runs())[0]
-}
-
-test "a 256-color terminal doesn't show a deep crack as gray" {
-  // The colors from 232 on are grays.
-  expect shown_in_256_colors([cracked(120, 10)])[0] is :numbered(number) and number < 232
 }
 
 test "a 256-color terminal shows every cell in its true color" {

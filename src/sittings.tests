@@ -137,26 +137,26 @@ test "--seed is refused if the file exists" with scenarios {
   })
 }
 
-test "with no terminal, no journey is started, and none is removed" with scenarios {
-  scenarios.run(main.main, autostart: false, () => {
-    expect scenarios.run_command("--journey trip").exit_code == 1
-    expect read_file_bytes("trip") is none
-    scenarios.write_file("trip", saved.encode(Journey.new(7)))
-    expect scenarios.run_command("--journey trip").exit_code == 1 and kept() == Journey.new(7)
-  })
-}
+test "unless both the keys and the pictures have a terminal, no journey is started or removed"
+    with scenarios {
+  (has_terminal, is_input_piped, has_piped_output) =
+    each((false, false, false), (true, true, false), (true, false, true), (true, true, true))
+  (arguments, before) = each<(Str, List<u8>?)>(
+    ("--journey trip", none),
+    ("--journey trip --seed 7", none),
+    ("--journey trip", saved.encode(Journey.new(7))),
+  )
 
-test "no journey is started unless both the keys and the pictures have a terminal" with scenarios {
-  (is_input_piped, has_piped_output) = each((true, false), (false, true), (true, true))
   scenarios.run(main.main, autostart: false, () => {
+    if before is some(contents) { scenarios.write_file("trip", contents) }
     game = start_command(
-      "--journey trip --seed 7",
+      arguments,
       piped_input: if is_input_piped { "z".bytes } else { none },
       has_piped_output: has_piped_output,
-      has_terminal: true,
+      has_terminal: has_terminal,
     )
 
-    expect game.wait_for_exit(1s) == 1 and read_file_bytes("trip") is none
+    expect game.wait_for_exit(1s) == 1 and read_file_bytes("trip") == before
   })
 }
 
